@@ -1,0 +1,83 @@
+// An errand, what may happen to it along the way, and how it ends.
+import ./cue { Cue, Way }
+import ./scene { Scene }
+
+// The satchel holds the same things on every journey, so looking in it tells nothing. No two
+// errands on a road need the same thing, so using one says which errand the hero had in mind.
+pub table Item | way: Way  | label: Str {
+  apple        | :creature | "Apple"
+  brush        | :creature | "Brush"
+  coin         | :place    | "Coin"
+  egg          | :time     | "Egg"
+  flowers      | :place    | "Flowers"
+  horn         | :time     | "Horn"
+  kite         | :time     | "Kite"
+  letter       | :place    | "Letter"
+  net          | :place    | "Net"
+  quill        | :creature | "Quill"
+  ribbon       | :creature | "Ribbon"
+  tonic        | :time     | "Tonic"
+}
+
+// An unbroken run of stops, which includes `from` and leaves out `to`.
+pub data Span { from: Int, to: Int }
+
+pub fn Span.has(self, stop: Int) -> Bool { @from <= stop < @to }
+pub fn Span.overlaps(self, other: Span) -> Bool { @from < other.to and other.from < @to }
+
+// One wording of an errand. It's told just before the stop `told_at`, and `chance` is where the
+// road makes it possible.
+pub data Wish { told_at: Int, cue: Cue, chance: Span }
+
+// Whether this is what the villager asked for. It goes by the words alone, and not by `chance`. A
+// delay is up between two stops, and either of them will do.
+pub fn Wish.fits(self, stop: Int, scene: Scene) -> Bool {
+  match @cue {
+    :delay(stops) => stop == @told_at + stops - 1 or stop == @told_at + stops
+    else => @cue.matches(scene)
+  }
+}
+
+pub type Twist = canceled(stop: Int) | changed(Wish)
+pub data Errand { item: Item, first: Wish, twist: Twist? = none }
+
+pub fn Errand.is_canceled(self) -> Bool { @twist is some(:canceled(_)) }
+
+// The villager's last wording, which is the first unless it was changed.
+pub fn Errand.latest(self) -> Wish {
+  if @twist is some(:changed(wish)) { wish } else { @first }
+}
+
+// The stop at which the villager comes back to cancel or change it.
+pub fn Errand.twist_at(self) -> Int? {
+  match try @twist {
+    :canceled(stop) => stop
+    :changed(wish) => wish.told_at
+  }
+}
+
+pub table Outcome | label: Str {
+  done            | "Done"
+  missed          | "Missed"
+  mistimed        | "Mistimed"
+  rightly_dropped | "Rightly dropped"
+  wrongly_done    | "Wrongly done"
+}
+
+// How the errand ends if its item is never used.
+pub fn Errand.outcome_if_left(self) -> Outcome {
+  if @is_canceled() { :rightly_dropped } else { :missed }
+}
+
+// How the errand ends if its item is used here. The hero is judged by what they've been told so
+// far.
+pub fn Errand.outcome_if_run(self, stop: Int, scene: Scene) -> Outcome {
+  match @twist {
+    some(:canceled(told_at)) if told_at <= stop => :wrongly_done
+    some(:changed(wish)) if wish.told_at <= stop => {
+      if wish.fits(stop, scene) { return :done }
+      if @first.fits(stop, scene) { :wrongly_done } else { :mistimed }
+    }
+    else => if @first.fits(stop, scene) { :done } else { :mistimed }
+  }
+}
