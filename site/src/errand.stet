@@ -38,6 +38,16 @@ pub fn Wish.fits(self, stop: Int, scene: Scene) -> Bool {
   }
 }
 
+// Whether the road may show this scene here, without taking the wish's chance away or giving it
+// another. Before "the next well" there can be no other well.
+pub fn Wish.allows(self, stop: Int, scene: Scene) -> Bool {
+  if @cue is :meeting(_, landmark) and @told_at <= stop < @chance.from {
+    if scene.place.landmark == landmark { return false }
+  }
+
+  @fits(stop, scene) == @chance.has(stop)
+}
+
 pub type Twist = canceled(stop: Int) | changed(Wish)
 pub data Errand { item: Item, first: Wish, twist: Twist? = none }
 
@@ -54,6 +64,10 @@ pub fn Errand.twist_at(self) -> Int? {
     :canceled(stop) => stop
     :changed(wish) => wish.told_at
   }
+}
+
+pub fn Errand.has_chance_in(self, span: Span) -> Bool {
+  @first.chance.overlaps(span) or @latest().chance.overlaps(span)
 }
 
 pub table Outcome | label: Str {

@@ -1,5 +1,6 @@
 // Scenes and errands that are written by hand, for the tests of several files.
 import ./errand { Errand, Span, Wish }
+import ./road { Road }
 import ./scene { Animal, Coat, Creature, Landmark, Place, Roof, Scene }
 
 pub const speckled_hen = Creature { coat: :speckled, animal: :hen }
@@ -39,4 +40,22 @@ pub const changed_apple = Errand {
     cue: :creature(Creature { coat: :white, animal: :cat }),
     chance: one_stop(13),
   }),
+}
+
+pub const sample_errands: List<Errand> = [grab_hen, canceled_letter, blow_horn, changed_apple]
+
+// Fifteen stops, with decoys for the hen at 4 and the letter at 5.
+pub fn sample_scenes() -> List<Scene> {
+  var scenes = List.filled(15, plain_scene)
+  scenes[4] = scene_of(:speckled, :hen, :red, :tower)
+  scenes[5] = scene_of(:white, :pig, :straw, :mill)
+  scenes[6] = scene_of(:speckled, :hen, :straw, :well)
+  scenes[10] = scene_of(:white, :pig, :red, :mill)
+  scenes[11] = scene_of(:black, :goat, :straw, :barn)
+  scenes[13] = scene_of(:white, :cat, :straw, :barn)
+  scenes
+}
+
+pub fn sample_road() -> Road {
+  Road.if_fair(sample_scenes(), sample_errands) else panic("the sample road is unfair")
 }
