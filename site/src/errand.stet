@@ -24,6 +24,7 @@ pub data Span { from: Int, to: Int }
 
 pub fn Span.has(self, stop: Int) -> Bool { @from <= stop < @to }
 pub fn Span.overlaps(self, other: Span) -> Bool { @from < other.to and other.from < @to }
+pub fn Span.stops(self) -> List<Int> { List.filled_by(max(0, @to - @from), i => @from + i) }
 
 // One wording of an errand. It's told just before the stop `told_at`, and `chance` is where the
 // road makes it possible.
@@ -56,6 +57,10 @@ pub fn Errand.is_canceled(self) -> Bool { @twist is some(:canceled(_)) }
 // The villager's last wording, which is the first unless it was changed.
 pub fn Errand.latest(self) -> Wish {
   if @twist is some(:changed(wish)) { wish } else { @first }
+}
+
+pub fn Errand.wishes(self) -> List<Wish> {
+  if @twist is some(:changed(wish)) { [@first, wish] } else { [@first] }
 }
 
 // The stop at which the villager comes back to cancel or change it.
