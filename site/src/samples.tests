@@ -1,5 +1,6 @@
 // Scenes and errands that are written by hand, for the tests of several files.
-import ./errand { Errand, Span, Wish }
+import ./errand { Errand, Item, Span, Wish }
+import ./journey { Journey }
 import ./road { Road }
 import ./scene { Animal, Coat, Creature, Landmark, Place, Roof, Scene }
 
@@ -58,4 +59,24 @@ pub fn sample_scenes() -> List<Scene> {
 
 pub fn sample_road() -> Road {
   Road.if_fair(sample_scenes(), sample_errands) else panic("the sample road is unfair")
+}
+
+// Walks until the clock says `ms`, and hears out every villager on the way.
+pub fn walk_to(edit journey: Journey, ms: Int) {
+  while journey.elapsed_ms < ms {
+    journey.walk(min(700, ms - journey.elapsed_ms))
+    journey.finish_listening()
+  }
+}
+
+// Walks the whole sample road, and uses each item at its second.
+pub fn sample_journey(uses: [(Item, Int)]) -> Journey {
+  var journey = Journey(sample_road())
+  for (item, second) in uses {
+    walk_to(edit journey, second * 1000)
+    _ = journey.use_item(item)
+  }
+
+  walk_to(edit journey, journey.total_ms())
+  journey
 }

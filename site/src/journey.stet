@@ -1,0 +1,86 @@
+// One walk along a road: its clock, the villager who's talking, and what has left the satchel.
+import ./errand { Errand, Item, Outcome }
+import ./road { Road, Visit }
+import ./scene { Scene, stop_ms }
+
+// A step is never longer than a stop, so it can't carry the hero past a villager or a scene.
+pub type StepMs = Int where 0 <= it <= stop_ms
+
+pub type Journey {
+  pub readonly road: Road,
+  pub readonly elapsed_ms: Int = 0,
+  pub readonly visit: Visit? = none,
+  pub readonly used_at_ms: Map<Item, Int> = Map(),
+  pub readonly stray_count: Int = 0,
+}
+  claim 0 <= @elapsed_ms <= @road.scenes.size * stop_ms
+  claim every _, ms in @used_at_ms { 0 <= ms < @road.scenes.size * stop_ms }
+
+pub fn Journey.new(take road: Road) -> Journey { Journey { road } }
+
+pub fn Journey.total_ms(self) -> Int { @road.scenes.size * stop_ms }
+pub fn Journey.is_over(self) -> Bool { @elapsed_ms == @total_ms() }
+pub fn Journey.stop(self) -> Int { min(@elapsed_ms / stop_ms, @road.scenes.size - 1) }
+pub fn Journey.scene(self) -> Scene { @road.scenes[@stop()] }
+pub fn Journey.is_under_way(self) -> Bool { @visit is none and not @is_over() }
+
+pub fn Journey.walk(edit self, step_ms: StepMs) {
+  claim @road == old @road and identical(@used_at_ms, old @used_at_ms)
+  claim if not old @is_under_way() { identical(self, old self) }
+  claim if @is_under_way() { @elapsed_ms == old @elapsed_ms + step_ms }
+
+  // No stop is skipped, and whoever waits at the next one is heard before any of it goes by.
+  claim old @stop() <= @stop() <= old @stop() + 1
+  claim if @stop() > old @stop() { @visit == @road.visit_at(@stop()) }
+  claim if @stop() > old @stop() and @visit is not none { @elapsed_ms == @stop() * stop_ms }
+
+  if not @is_under_way() { return }
+  last_stop = @stop()
+  @elapsed_ms = min(@elapsed_ms + step_ms, @total_ms())
+  if @stop() == last_stop { return }
+  @visit = @road.visit_at(@stop())
+  if @visit is not none { @elapsed_ms = @stop() * stop_ms }
+}
+
+pub fn Journey.finish_listening(edit self) {
+  claim identical(self, Journey { ..old self, visit: none })
+
+  @visit = none
+}
+
+pub fn Journey.is_spent(self, item: Item) -> Bool { @used_at_ms.has(item) }
+
+// A stray is an item that nobody has asked for yet. It goes back in the satchel.
+pub type Reply = used | stray | refused
+
+pub fn Journey.use_item(edit self, item: Item) -> Reply {
+  spec was_asked = any errand in old @road.errands {
+    errand.item == item and errand.first.told_at <= old @stop()
+  }
+
+  claim (result == :refused) == (old @is_spent(item) or not old @is_under_way())
+  claim if result != :refused { (result == :used) == was_asked }
+  claim if result == :used { @used_at_ms.get(item) == @elapsed_ms }
+  claim @road == old @road and @elapsed_ms == old @elapsed_ms
+
+  // An errand gets one try, and trying it does nothing to any other.
+  claim every other: Item {
+    if other != item or result != :used { @used_at_ms.get(other) == old @used_at_ms.get(other) }
+  }
+
+  if @is_spent(item) or not @is_under_way() { return :refused }
+  stop = @stop()
+  if not @road.errands.any(errand => errand.item == item and errand.first.told_at <= stop) {
+    @stray_count += 1
+    return :stray
+  }
+
+  @used_at_ms[item] = @elapsed_ms
+  :used
+}
+
+// How the errand ends if nothing more is done about it.
+pub fn Journey.outcome(self, errand: Errand) -> Outcome {
+  ms = @used_at_ms.get(errand.item) else return errand.outcome_if_left()
+  errand.outcome_if_run(ms / stop_ms, @road.scenes[ms / stop_ms])
+}

@@ -1,0 +1,65 @@
+// What a player can count on, for any road and any way of playing it. These are only for the
+// prover.
+import ./cue { wrong_details }
+import ./errand { Errand, Span, Wish }
+import ./journey { Journey }
+import ./road { Road }
+import ./scene { stop_ms }
+
+spec fn was_run_in(journey: Journey, errand: Errand, span: Span) -> Bool {
+  journey.used_at_ms.get(errand.item) is some(ms) and span.from * stop_ms <= ms < span.to * stop_ms
+}
+
+// A live errand is done just when it's run in its one chance, which is on the road and comes after
+// the villager's last word.
+pub proof fn one_proper_chance(journey: Journey, errand: Errand) {
+  require journey.road.errands.has(errand) and not errand.is_canceled()
+
+  spec wish = errand.latest()
+  claim wish.told_at <= wish.chance.from < wish.chance.to <= journey.road.scenes.size
+  claim (journey.outcome(errand) == :done) == was_run_in(journey, errand, wish.chance)
+}
+
+// No moment suits two errands, so the hero never has to give one up for another. Nor can a dead
+// wording come due at the same moment as a live one.
+pub proof fn chances_never_overlap(road: Road, i: Int, j: Int, stop: Int) {
+  require 0 <= i < j < road.errands.size and 0 <= stop < road.scenes.size
+
+  spec (a, b, scene) = (road.errands[i], road.errands[j], road.scenes[stop])
+  claim not ((a.first.fits(stop, scene) or a.latest().fits(stop, scene))
+    and (b.first.fits(stop, scene) or b.latest().fits(stop, scene)))
+}
+
+// A place or a creature has every stated detail at its chance, and at least one wrong anywhere
+// else.
+pub proof fn decoys_differ(road: Road, errand: Errand, wish: Wish, stop: Int) {
+  require road.errands.has(errand) and (wish == errand.first or wish == errand.latest())
+  require wish.cue is not :delay(_) and 0 <= stop < road.scenes.size
+  claim (wrong_details(wish.cue, road.scenes[stop]) >= 1) == not wish.chance.has(stop)
+}
+
+// A timed errand is done just when it's run within three seconds of the time that was asked for.
+pub proof fn three_seconds_either_way(journey: Journey, errand: Errand, stops: Int, ms: Int) {
+  require journey.road.errands.has(errand) and not errand.is_canceled()
+  require errand.latest().cue == :delay(stops) and journey.used_at_ms.get(errand.item) == ms
+
+  spec due_ms = (errand.latest().told_at + stops) * stop_ms
+  claim (journey.outcome(errand) == :done) == (due_ms - 3000 <= ms < due_ms + 3000)
+}
+
+// Nobody is blamed for leaving a canceled errand, praised for running one, or blamed for ignoring
+// news that they hadn't yet heard.
+pub proof fn blame_is_fair(journey: Journey, errand: Errand) {
+  require journey.road.errands.has(errand)
+
+  spec (outcome, is_run) = (journey.outcome(errand), journey.is_spent(errand.item))
+  claim (outcome == :rightly_dropped) == (errand.is_canceled() and not is_run)
+  claim (outcome == :missed) == (not errand.is_canceled() and not is_run)
+  claim if errand.is_canceled() { outcome != :done }
+  claim (outcome == :wrongly_done) == match errand.twist {
+    none => false
+    some(:changed(_)) => was_run_in(journey, errand, errand.first.chance)
+    some(:canceled(stop)) =>
+      was_run_in(journey, errand, Span { from: stop, to: journey.road.scenes.size })
+  }
+}
