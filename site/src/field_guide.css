@@ -1,0 +1,24 @@
+.field-guide {
+  display: grid;
+  grid-template-columns: repeat(6, 1fr);
+  gap: 1rem 0.75rem;
+  margin: 0;
+  padding: 0;
+  list-style: none;
+  font-size: 0.9rem;
+  line-height: 1.2;
+  text-align: center;
+}
+
+li :global(svg) {
+  display: block;
+  width: 100%;
+  margin-bottom: 0.35rem;
+  padding: 0.4rem;
+  border-radius: 14px;
+  background: var(--meadow);
+}
+
+@media (max-width: 640px) {
+  .field-guide { grid-template-columns: repeat(3, 1fr); }
+}
