@@ -3,6 +3,8 @@
 @palette { color: #b8402a; gray: warm }
 
 :root {
+  --background: var(--paper);
+  --foreground: var(--ink);
   --ink: #3a2a22;
   --faded-ink: #6f5a4a;
   --paper: #fdf5e1;
@@ -14,7 +16,7 @@
   --radius: 12px;
 }
 
-body { background: var(--paper); color: var(--ink); }
+body, main { background: var(--paper); color: var(--ink); }
 
 /* Every drawing shares this pen. A roof or a coat takes its fill from the drawing that it's in. */
 .ink { stroke: var(--ink); stroke-width: 3; stroke-linejoin: round; stroke-linecap: round; }
@@ -29,3 +31,16 @@ body { background: var(--paper); color: var(--ink); }
 
 /* A browser ignores the patterns of an svg that has `display: none`. */
 .patterns { position: absolute; width: 0; height: 0; }
+
+.landscape { display: block; width: 100%; height: 100%; }
+
+.sheet {
+  display: grid;
+  gap: 2.5rem;
+  max-width: 62rem;
+  margin: 0 auto;
+  padding: 1.5rem 1rem 4rem;
+}
+
+.sheet h2 { margin: 0 0 0.5rem; font-size: 1.45rem; }
+.sheet h2 + p { margin: 0 0 1rem; color: var(--faded-ink); }

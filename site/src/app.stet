@@ -1,10 +1,9 @@
 import ./art/patterns { Patterns }
-import ./field_guide { FieldGuide }
+import ./title { Title }
 
 view Page() {
   <main class="light">
     <Patterns/>
-    <h1>"While You're Out, Hero"</h1>
-    <FieldGuide/>
+    <Title/>
   </main>
 }
