@@ -1,0 +1,59 @@
+// Puts errands into sentences.
+import ./errand { Item, Wish }
+import ./road { Visit }
+import ./scene { stop_ms, stop_seconds }
+import ./villagers { owner_of }
+
+// The time as the hero's watch shows it, such as 1:05.
+pub fn clock_time(ms: Int) -> Text { "{ms / 60_000}:{(ms / 1000 % 60).zero_pad(2)}" }
+
+table deed(item: Item) -> Str {
+  :apple   => "feed the apple to"
+  :brush   => "brush"
+  :coin    => "leave the coin at"
+  :egg     => "turn the egg over"
+  :flowers => "plant the flowers at"
+  :horn    => "blow the horn"
+  :kite    => "fly the kite"
+  :letter  => "deliver the letter to"
+  :net     => "take the net and grab"
+  :quill   => "take the quill and sketch"
+  :ribbon  => "tie the ribbon on"
+  :tonic   => "drink the tonic"
+}
+
+// The part of a request that says when, which has every detail that the hero is judged by.
+pub fn cue_words(wish: Wish) -> Text {
+  match wish.cue {
+    :place(place) => "the {place.words()}"
+    :creature(creature) => "the {creature.words()}"
+    :meeting(creature, landmark) => "the {creature.words()} at the next {landmark.name}"
+    :delay(stops) => {
+      due_ms = (wish.told_at + stops) * stop_ms
+      "in {stops * stop_seconds} seconds, at {clock_time(due_ms)}"
+    }
+  }
+}
+
+pub fn request(item: Item, wish: Wish) -> Text { "{deed(item)} {cue_words(wish)}" }
+
+// What a villager says: some chatter, and then the sentence that matters.
+pub data Speech { chatter: Text, point: Text }
+
+pub fn speech(visit: Visit) -> Speech {
+  (errand, item) = (visit.errand, visit.errand.item)
+  match visit.news {
+    :asked => Speech {
+      chatter: "While you’re out, hero… {owner_of(item).reason}",
+      point: "Please {request(item, errand.first)}.",
+    }
+    :canceled => Speech {
+      chatter: "Wait, hero! {owner_of(item).second_thought}",
+      point: "Never mind about the {item.name}. Leave that errand undone.",
+    }
+    :changed => Speech {
+      chatter: "Wait, hero! I had it all wrong. Forget what I told you before.",
+      point: "Instead, {request(item, errand.latest())}.",
+    }
+  }
+}
