@@ -44,3 +44,5 @@ body, main { background: var(--paper); color: var(--ink); }
 
 .sheet h2 { margin: 0 0 0.5rem; font-size: 1.45rem; }
 .sheet h2 + p { margin: 0 0 1rem; color: var(--faded-ink); }
+
+.face { display: block; border: 3px solid var(--ink); border-radius: 50%; background: #d9edf2; }

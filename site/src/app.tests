@@ -8,3 +8,7 @@ test "the field guide names every landmark and animal" {
   expect names[..3] == ["red-roofed well", "stripe-roofed mill", "straw-roofed tower"]
   expect names[6..9] == ["speckled hen", "black goat", "white cat"]
 }
+
+test "the title screen introduces twelve different villagers" {
+  expect Set.of(open_tab("/").texts(css(".village li"))).size == 12
+}

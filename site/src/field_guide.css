@@ -1,4 +1,4 @@
-.field-guide {
+ul {
   display: grid;
   grid-template-columns: repeat(6, 1fr);
   gap: 1rem 0.75rem;
@@ -10,7 +10,7 @@
   text-align: center;
 }
 
-li :global(svg) {
+.field-guide :global(svg) {
   display: block;
   width: 100%;
   margin-bottom: 0.35rem;
@@ -19,6 +19,10 @@ li :global(svg) {
   background: var(--meadow);
 }
 
+.village li { position: relative; }
+.village :global(.face) { width: 70%; margin: 0 auto 0.35rem; }
+.belonging { position: absolute; top: 42%; right: 4%; width: 32%; }
+
 @media (max-width: 640px) {
-  .field-guide { grid-template-columns: repeat(3, 1fr); }
+  ul { grid-template-columns: repeat(3, 1fr); }
 }

@@ -1,7 +1,7 @@
 // The first screen.
 import ./art/hero { Hero }
 import ./art/landscape { Landscape, Passing, Roadside }
-import ./field_guide { FieldGuide }
+import ./field_guide { FieldGuide, Village }
 import ./scene { Creature, Place, Scene }
 
 const hen_at_well = Scene {
@@ -22,6 +22,11 @@ pub view Title() {
       <h2>"Beside the road"</h2>
       <p>"Any place can have any roof, and any creature any coat. Look-alikes don’t count."</p>
       <FieldGuide/>
+    </section>
+    <section>
+      <h2>"The village"</h2>
+      <p>"You carry something for each of them, whether or not they ask."</p>
+      <Village/>
     </section>
   </div>
 }

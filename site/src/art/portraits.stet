@@ -1,6 +1,9 @@
 // Small pictures that stand by themselves, outside the landscape.
+import ../errand { Item }
 import ../scene { Creature, Place }
 import ./creatures { CreatureArt }
+import ./faces { FaceArt }
+import ./items { ItemArt }
 import ./places { PlaceArt }
 
 pub view PlacePortrait(place: Place) {
@@ -9,4 +12,12 @@ pub view PlacePortrait(place: Place) {
 
 pub view CreaturePortrait(creature: Creature) {
   <svg viewBox="-76 -138 152 152" aria-hidden="true"><CreatureArt creature={creature}/></svg>
+}
+
+pub view ItemPortrait(item: Item) {
+  <svg viewBox="-32 -32 64 64" aria-hidden="true"><ItemArt item={item}/></svg>
+}
+
+pub view VillagerPortrait(owner: Item) {
+  <svg class="face" viewBox="-60 -60 120 120" aria-hidden="true"><FaceArt owner={owner}/></svg>
 }
