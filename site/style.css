@@ -22,9 +22,11 @@ body, main { background: var(--paper); color: var(--ink); }
 .ink { stroke: var(--ink); stroke-width: 3; stroke-linejoin: round; stroke-linecap: round; }
 .ink .fine { fill: none; stroke-width: 2; opacity: 0.55; }
 .ink .shade { fill: #27401a; stroke: none; opacity: 0.2; }
-.roof-red .roof { fill: url(#roof-red); }
-.roof-striped .roof { fill: url(#roof-striped); }
-.roof-straw .roof { fill: url(#roof-straw); }
+.ink .roof { fill: #e9ecdf; stroke-dasharray: 6 8; }
+[class^="roof-"] .ink .roof { stroke-dasharray: none; }
+.roof-red .ink .roof { fill: url(#roof-red); }
+.roof-striped .ink .roof { fill: url(#roof-striped); }
+.roof-straw .ink .roof { fill: url(#roof-straw); }
 .coat-speckled .coat { fill: url(#coat-speckled); }
 .coat-black .coat { fill: #38343f; stroke: #141118; }
 .coat-white .coat { fill: #fffefa; }
@@ -46,3 +48,37 @@ body, main { background: var(--paper); color: var(--ink); }
 .sheet h2 + p { margin: 0 0 1rem; color: var(--faded-ink); }
 
 .face { display: block; border: 3px solid var(--ink); border-radius: 50%; background: #d9edf2; }
+
+button {
+  height: auto;
+  min-height: 2.75rem;
+  padding: 0.5rem 1.1rem;
+  border: 3px solid var(--ink);
+  border-radius: 14px;
+  background: #fffcf3;
+  box-shadow: 0 4px 0 var(--ink);
+  color: var(--ink);
+  font-size: 1.05rem;
+  font-weight: bold;
+  cursor: pointer;
+}
+
+button:hover { background: #fff0c4; }
+button:active { translate: 0 3px; box-shadow: 0 1px 0 var(--ink); }
+button:focus-visible { outline: 3px solid #2d68c4; outline-offset: 3px; }
+button.primary { background: #b8402a; color: #fffaf0; }
+button.primary:hover { background: #a13522; }
+
+dialog.parchment {
+  display: grid;
+  gap: 0.9rem;
+  max-width: none;
+  padding: 1.1rem 1.25rem 1.4rem;
+  border: 3px solid var(--ink);
+  border-radius: 20px;
+  background: var(--paper);
+  color: var(--ink);
+}
+
+dialog.parchment > * { margin: 0; }
+dialog.parchment::backdrop { background: #3a2a2233; backdrop-filter: none; }

@@ -1,9 +1,15 @@
 import ./art/patterns { Patterns }
+import ./game
+import ./highway { Highway }
 import ./title { Title }
 
 view Page() {
   <main class="light">
     <Patterns/>
-    <Title/>
+    match game.screen {
+      :title => <Title/>
+      :road => <Highway/>
+      :ending => <button on.click={game.go_home()}>"Back to the village"</button>
+    }
   </main>
 }

@@ -3,15 +3,17 @@
 pub type RoadNumber = Int where 1 <= it <= 999
 
 // Every way of remembering gets the same number of errands to run, so the three can be compared.
-pub table Length | title: Str        | stops: Int | each_way: Int | canceled: Int | changed: Int {
-  stroll         | "Market Lane"     | 30         | 1             | 1             | 1
-  trek           | "Miller's Way"    | 50         | 2             | 2             | 2
-  quest          | "The King's Road" | 70         | 3             | 3             | 3
+pub table Length | title: Str     | stops: Int | each_way: Int | canceled: Int | changed: Int {
+  stroll         | "Market Lane"  | 30         | 1             | 1             | 1
+  trek           | "Miller’s Way" | 50         | 2             | 2             | 2
+  quest          | "King’s Road"  | 70         | 3             | 3             | 3
 }
 
 pub fn Length.errand_count(self) -> Int { 3 * @each_way + @canceled }
 
 pub data Route { length: Length, number: RoadNumber }
+
+pub fn Route.title(self) -> Text { "{@length.title} no. {@number}" }
 
 pub fn Route.code(self) -> Text { "{@length.name}-{@number}" }
 

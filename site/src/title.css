@@ -1,14 +1,26 @@
 .cover {
   position: relative;
-  height: clamp(22rem, 64svh, 38rem);
+  height: clamp(24rem, 66svh, 40rem);
+  border-bottom: 3px solid var(--ink);
 }
 
+hgroup { position: absolute; inset: 1rem 1rem auto; text-align: center; }
+hgroup p { margin: 0.25rem 0 0; color: var(--ink); font-size: 1.1rem; font-style: italic; }
+
 h1 {
-  position: absolute;
-  inset: 1.25rem 1rem auto;
   margin: 0;
-  font-size: clamp(2rem, 6vw, 3.75rem);
+  font-size: clamp(1.8rem, 6vw, 3.6rem);
   line-height: 1.05;
-  text-align: center;
   text-shadow: 0 3px 0 #fff9;
+}
+
+.roads { display: grid; grid-template-columns: repeat(3, 1fr); gap: 1rem; }
+.roads button { flex-direction: column; gap: 0.1rem; padding: 0.8rem; white-space: normal; }
+.roads strong { font-size: 1.2rem; }
+.roads small { color: inherit; font-weight: normal; }
+.shared { grid-column: 1 / -1; }
+
+@media (max-width: 640px) {
+  .cover { height: 26rem; }
+  .roads { grid-template-columns: 1fr; }
 }

@@ -1,8 +1,12 @@
 // The first screen.
+import router
 import ./art/hero { Hero }
 import ./art/landscape { Landscape, Passing, Roadside }
 import ./field_guide { FieldGuide, Village }
-import ./scene { Creature, Place, Scene }
+import ./game
+import ./route { Length, Route }
+import ./scene { Creature, Place, Scene, stop_ms }
+import ./words
 
 const hen_at_well = Scene {
   place: Place { roof: :red, landmark: :well },
@@ -15,9 +19,13 @@ pub view Title() {
       <Passing part={0.85}><Roadside scene={hen_at_well} is_on_left={false}/></Passing>
       <g transform="translate(0 570) scale(1.2)"><Hero walked_ms={0}/></g>
     </Landscape>
-    <h1>"While You’re Out, Hero"</h1>
+    <hgroup>
+      <h1>"While You’re Out, Hero"</h1>
+      <p>"Everyone has one small errand for you. There is no quest log."</p>
+    </hgroup>
   </header>
   <div class="sheet">
+    <Roads/>
     <section>
       <h2>"Beside the road"</h2>
       <p>"Any place can have any roof, and any creature any coat. Look-alikes don’t count."</p>
@@ -29,4 +37,30 @@ pub view Title() {
       <Village/>
     </section>
   </div>
+}
+
+view Roads() {
+  live shared = Route.from_code(router.query("road") else "")
+
+  <section class="roads" aria-label="Choose a road">
+    if @shared is some(route) {
+      <button class="primary shared" on.click={game.set_out(route)}>
+        <strong>"Walk the road you were sent"</strong>
+        <small>"{route.title()} · {summary(route.length)}"</small>
+      </button>
+    }
+    for length in Length.all {
+      <button
+        class.primary={length == :stroll and @shared is none}
+        on.click={game.set_out_on_new_road(length)}
+      >
+        <strong>"Walk {length.title}"</strong>
+        <small>{summary(length)}</small>
+      </button>
+    }
+  </section>
+}
+
+fn summary(length: Length) -> Text {
+  "{length.errand_count()} errands, {words.clock_time(length.stops * stop_ms)} on the road"
 }

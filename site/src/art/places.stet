@@ -1,5 +1,5 @@
 // The landmarks. Each stands on the origin, and is at most 220 wide and 250 tall.
-import ../scene { Place }
+import ../scene { Landmark, Place }
 
 const plaster = "#fbeed3"
 const stone = "#c3bcb0"
@@ -7,9 +7,14 @@ const timber = "#96603a"
 const shadow = "#4a3a36"
 
 pub view PlaceArt(place: Place) {
-  <g class="ink roof-{place.roof.name}">
+  <g class="roof-{place.roof.name}"><LandmarkArt landmark={place.landmark}/></g>
+}
+
+// By itself, a landmark has a blank roof, for a request that doesn't say which.
+pub view LandmarkArt(landmark: Landmark) {
+  <g class="ink">
     <ellipse class="shade" rx="112" ry="16"/>
-    match place.landmark {
+    match landmark {
       :well => <Well/>
       :mill => <Mill/>
       :tower => <Tower/>

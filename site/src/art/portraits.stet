@@ -1,13 +1,17 @@
 // Small pictures that stand by themselves, outside the landscape.
+import ../cue { Cue }
 import ../errand { Item }
 import ../scene { Creature, Place }
 import ./creatures { CreatureArt }
 import ./faces { FaceArt }
 import ./items { ItemArt }
-import ./places { PlaceArt }
+import ./places { LandmarkArt, PlaceArt }
+import ./watch { WatchArt }
+
+const place_box = "-135 -252 270 270"
 
 pub view PlacePortrait(place: Place) {
-  <svg viewBox="-135 -252 270 270" aria-hidden="true"><PlaceArt place={place}/></svg>
+  <svg viewBox={place_box} aria-hidden="true"><PlaceArt place={place}/></svg>
 }
 
 pub view CreaturePortrait(creature: Creature) {
@@ -20,4 +24,20 @@ pub view ItemPortrait(item: Item) {
 
 pub view VillagerPortrait(owner: Item) {
   <svg class="face" viewBox="-60 -60 120 120" aria-hidden="true"><FaceArt owner={owner}/></svg>
+}
+
+pub view WatchPortrait(ms: Int = 7000) {
+  <svg viewBox="-32 -32 64 64" aria-hidden="true"><WatchArt ms={ms}/></svg>
+}
+
+pub view CuePortrait(cue: Cue) {
+  match cue {
+    :place(place) => <PlacePortrait place={place}/>
+    :creature(creature) => <CreaturePortrait creature={creature}/>
+    :meeting(creature, landmark) => {
+      <CreaturePortrait creature={creature}/>
+      <svg viewBox={place_box} aria-hidden="true"><LandmarkArt landmark={landmark}/></svg>
+    }
+    :delay(_) => <WatchPortrait/>
+  }
 }

@@ -1,0 +1,50 @@
+// The state of the game, and everything that a player can do to it.
+import ./journey { Journey }
+import ./planner
+import ./route { Length, Route }
+
+// A hidden or struggling tab gets few frames. The road waits for it, and doesn't leap ahead.
+const longest_frame_ms = 250
+
+pub type Screen = title | road | ending
+
+pub var screen = Screen.title
+pub var route = Route { length: :stroll, number: 1 }
+pub var journey = Journey(planner.plan(@route))
+
+pub live is_walking = @screen == :road and @journey.is_under_way()
+
+pub fn set_out(chosen: Route) {
+  @route = chosen
+  @journey = Journey(planner.plan(chosen))
+  @screen = :road
+}
+
+pub fn set_out_on_new_road(length: Length) {
+  set_out(Route { length, number: 1 + Random.below(999) })
+}
+
+pub fn go_home() { @screen = :title }
+
+pub fn finish_listening() { @journey.finish_listening() }
+
+task walk {
+  run while @is_walking
+
+  var last_ms = await next_frame_ms()
+  loop {
+    now_ms = await next_frame_ms()
+    advance((now_ms - last_ms).clamp(0, longest_frame_ms))
+    last_ms = now_ms
+  }
+}
+
+// Rounding each frame's time, and not each gap, keeps the error from adding up.
+fn next_frame_ms() -> Int {
+  (await Window.next_frame()).round().to_int() else panic("a frame has no time")
+}
+
+fn advance(step_ms: Int) {
+  @journey.walk(step_ms)
+  if @journey.is_over() { @screen = :ending }
+}

@@ -1,0 +1,6 @@
+.highway {
+  position: fixed;
+  inset: 0;
+  user-select: none;
+  touch-action: manipulation;
+}

@@ -1,0 +1,51 @@
+// Steps that the page tests share. They go only by what a player can see.
+import test_tabs { BrowserTab, css, open_tab, wait }
+
+// Most tests walk Market Lane no. 9. Stops are three seconds long, and count from 0.
+//
+//   item    asked at   then               chance
+//   net     1                             8
+//   coin    4          canceled at 9      11, dead
+//   apple   8                             14
+//   horn    12         changed at 17      21 and 22, and the old one at 26 and 27
+pub fn set_out(code: Str = "stroll-9") -> BrowserTab {
+  tab = open_tab("/?road={code}")
+  tab.set_frame_rate(4)
+  tab.click(css(".roads .shared"))
+  tab
+}
+
+pub fn is_on_road(tab: BrowserTab) -> Bool { tab.count(css(".highway")) == 1 }
+pub fn has_visitor(tab: BrowserTab) -> Bool { tab.count(css(".visitor")) == 1 }
+
+pub fn roadside(tab: BrowserTab) -> Text {
+  tab.attribute(css(".highway .roadside"), "aria-label") else panic("the scene has no name")
+}
+
+// Returns what the villager asked.
+pub fn hear_out(tab: BrowserTab) -> Text {
+  point = tab.texts(css(".visitor .point"))[0]
+  wait(1s)
+  tab.click(css(".visitor button"))
+  point
+}
+
+// Walks on to the start of the next stop, and returns what was asked there, if anything.
+pub fn next_stop(tab: BrowserTab) -> Text? {
+  here = roadside(tab)
+  while is_on_road(tab) {
+    if has_visitor(tab) { return hear_out(tab) }
+    if roadside(tab) != here { break }
+    wait(250ms)
+  }
+
+  none
+}
+
+pub fn pass_stops(tab: BrowserTab, count: Int) {
+  for _ in 0..count { _ = next_stop(tab) }
+}
+
+pub fn walk_to_the_end(tab: BrowserTab) {
+  while is_on_road(tab) { _ = next_stop(tab) }
+}

@@ -1,0 +1,49 @@
+.visitor { width: min(30rem, 100vw - 1.5rem); }
+
+header { display: flex; align-items: center; gap: 0.9rem; }
+header :global(.face) { width: 5.5rem; flex: none; }
+h2 { margin: 0; font-size: 1.35rem; }
+
+.stamp {
+  margin-left: auto;
+  padding: 0.1rem 0.5rem;
+  border: 3px solid;
+  border-radius: 6px;
+  color: #b8402a;
+  font-weight: bold;
+  rotate: -8deg;
+}
+
+p { margin: 0; }
+.chatter { color: var(--faded-ink); font-style: italic; }
+.point { margin-top: 0.5rem; font-size: 1.3rem; font-weight: bold; line-height: 1.3; }
+
+.rebus {
+  display: flex;
+  align-items: center;
+  justify-content: center;
+  gap: 0.75rem;
+  padding: 0.6rem;
+  border-radius: 14px;
+  background: var(--meadow);
+  font-size: 1.75rem;
+}
+
+.rebus :global(svg) { display: block; width: clamp(3.5rem, 15svh, 6.5rem); min-width: 0; }
+.item { position: relative; }
+.item :global(svg) { width: clamp(3rem, 11svh, 4.5rem); }
+
+.crossed::after {
+  content: "";
+  position: absolute;
+  inset: 46% -15%;
+  border-radius: 4px;
+  background: #b8402a;
+  outline: 2px solid var(--paper);
+  rotate: -40deg;
+}
+
+@media (max-height: 480px) {
+  .visitor { width: min(42rem, 100vw - 1.5rem); }
+  header :global(.face) { width: 3rem; }
+}

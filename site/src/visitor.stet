@@ -1,0 +1,66 @@
+// A villager who has stopped the hero. The road waits until they've been heard.
+import widgets/dialog
+import ./art/portraits { CuePortrait, ItemPortrait, VillagerPortrait }
+import ./road { Visit }
+import ./villagers { owner_of }
+import ./words
+
+// A request is only told once, so a key that was meant for the road mustn't wave it away.
+const shortest_hearing = 700ms
+
+pub view Visitor(visit: Visit, on.finish) {
+  var can_leave = false
+
+  task listen {
+    await sleep(shortest_hearing)
+    @can_leave = true
+  }
+
+  fn leave() {
+    if @can_leave { on.finish() }
+  }
+
+  item = visit.errand.item
+  speech = words.speech(visit)
+
+  <dialog.AlertDialog
+    class="parchment visitor"
+    aria-labelledby="speaker"
+    aria-describedby="speech"
+    on.close={leave()}
+  >
+    <header>
+      <VillagerPortrait owner={item}/>
+      <h2 id="speaker">{owner_of(item).name}</h2>
+      match visit.news {
+        :asked => {}
+        :canceled => <span class="stamp">"Canceled"</span>
+        :changed => <span class="stamp">"Changed"</span>
+      }
+    </header>
+    <div id="speech">
+      <p class="chatter">{speech.chatter}</p>
+      <p class="point">{speech.point}</p>
+    </div>
+    <Rebus visit={visit}/>
+    <button class="primary" autofocus aria-disabled={not @can_leave} on.click={leave()}>
+      if visit.news == :canceled { "I’ll forget it" } else { "I’ll remember" }
+    </button>
+  </dialog.AlertDialog>
+}
+
+// The same request in pictures.
+view Rebus(visit: Visit) {
+  errand = visit.errand
+
+  <div class="rebus" aria-hidden="true">
+    <span class="item" class.crossed={visit.news == :canceled}>
+      <ItemPortrait item={errand.item}/>
+    </span>
+    match visit.news {
+      :asked => { "→" <CuePortrait cue={errand.first.cue}/> }
+      :changed => { "→" <CuePortrait cue={errand.latest().cue}/> }
+      :canceled => {}
+    }
+  </div>
+}
