@@ -82,3 +82,12 @@ dialog.parchment {
 
 dialog.parchment > * { margin: 0; }
 dialog.parchment::backdrop { background: #3a2a2233; backdrop-filter: none; }
+
+kbd.shortcut kbd, kbd:not(.shortcut) {
+  padding: 0.05em 0.4em;
+  border: 1.5px solid var(--faded-ink);
+  border-radius: 5px;
+  background: #fffcf3;
+  color: var(--ink);
+  font: bold 0.75rem/1.4 system-ui, sans-serif;
+}

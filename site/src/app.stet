@@ -1,10 +1,11 @@
 import ./art/patterns { Patterns }
+import ./controls
 import ./game
 import ./highway { Highway }
 import ./title { Title }
 
 view Page() {
-  <main class="light">
+  <main class="light" on.keydown={controls.press(event)}>
     <Patterns/>
     match game.screen {
       :title => <Title/>

@@ -2,6 +2,7 @@
 import ./journey { Journey }
 import ./planner
 import ./route { Length, Route }
+import ./signposts { Side, Signposts }
 
 // A hidden or struggling tab gets few frames. The road waits for it, and doesn't leap ahead.
 const longest_frame_ms = 250
@@ -11,12 +12,14 @@ pub type Screen = title | road | ending
 pub var screen = Screen.title
 pub var route = Route { length: :stroll, number: 1 }
 pub var journey = Journey(planner.plan(@route))
+pub var signposts = Signposts(@route)
 
 pub live is_walking = @screen == :road and @journey.is_under_way()
 
 pub fn set_out(chosen: Route) {
   @route = chosen
   @journey = Journey(planner.plan(chosen))
+  @signposts = Signposts(chosen)
   @screen = :road
 }
 
@@ -27,6 +30,10 @@ pub fn set_out_on_new_road(length: Length) {
 pub fn go_home() { @screen = :title }
 
 pub fn finish_listening() { @journey.finish_listening() }
+
+pub fn choose(side: Side) {
+  if @is_walking { _ = @signposts.choose(side) }
+}
 
 task walk {
   run while @is_walking
@@ -46,5 +53,6 @@ fn next_frame_ms() -> Int {
 
 fn advance(step_ms: Int) {
   @journey.walk(step_ms)
+  @signposts.advance(step_ms)
   if @journey.is_over() { @screen = :ending }
 }

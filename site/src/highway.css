@@ -1,6 +1,51 @@
 .highway {
   position: fixed;
   inset: 0;
+  display: grid;
+  grid-template: minmax(0, 1fr) auto / minmax(0, 1fr);
+  -webkit-user-select: none;
   user-select: none;
   touch-action: manipulation;
+}
+
+.tally { position: absolute; top: 0.75rem; left: 0.75rem; display: flex; gap: 0.5rem; margin: 0; }
+
+.tally div {
+  min-width: 4.5rem;
+  padding: 0.2rem 0.6rem;
+  border: 3px solid var(--ink);
+  border-radius: 14px;
+  background: var(--paper);
+  text-align: center;
+  transition: background 0.3s;
+}
+
+.tally .hot { background: #f9b949; }
+dt { color: var(--ink); font-size: 0.8rem; }
+dd { margin: 0; font-size: 1.5rem; font-weight: bold; line-height: 1.1; }
+
+.caption rect { fill: var(--ink); }
+.caption.scolding rect { fill: #b8402a; }
+.caption text { fill: var(--paper); font-size: 18px; font-weight: bold; text-anchor: middle; }
+.caption path { stroke: #b8402a; stroke-width: 6; stroke-linecap: round; }
+
+.signpost { animation: spring-up 0.16s ease-out; }
+.to-left { --way: -1; }
+.to-right { --way: 1; }
+.sorted { animation: fly-off 0.3s ease-in forwards; }
+.shaken { animation: shake 0.45s; }
+.gone { animation: fade 0.4s forwards; }
+
+@keyframes spring-up { from { scale: 0.8 0.2; } }
+@keyframes fade { to { opacity: 0; } }
+@keyframes shake { 20%, 60% { rotate: -7deg; } 40%, 80% { rotate: 7deg; } }
+
+@keyframes fly-off {
+  to { translate: calc(var(--way) * 110px) -30px; rotate: calc(var(--way) * 25deg); opacity: 0; }
+}
+
+/* A tall window has room to bring the sign down the road, clear of the scenery. */
+@media (max-aspect-ratio: 2 / 3) {
+  .highway :global(.world) { transform: translateY(-150px); }
+  .foreground { transform: translateY(170px) scale(1.2); }
 }

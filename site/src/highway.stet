@@ -1,27 +1,79 @@
 // The screen on which the hero walks.
 import ./art/hero { Hero }
 import ./art/landscape { Landscape, Passing, Roadside }
+import ./art/signs { SignArt }
+import ./controls { Controls }
 import ./game
 import ./scene { stop_ms }
+import ./signposts { Mark, Sign }
 import ./visitor { Visitor }
 
 pub view Highway() {
-  live walked_ms = game.journey.elapsed_ms
-  live stop = game.journey.stop()
-  live scene = game.journey.scene()
   live visit = game.journey.visit
 
   <div class="highway">
-    <Landscape walked_ms={@walked_ms} progress={F64(@walked_ms) / F64(game.journey.total_ms())}>
-      if @visit is none {
-        <Passing part={F64(@walked_ms - @stop * stop_ms) / F64(stop_ms)}>
-          <Roadside scene={@scene} is_on_left={@stop % 2 == 1}/>
-        </Passing>
-      }
-      <g transform="translate(0 585)"><Hero walked_ms={@walked_ms}/></g>
-    </Landscape>
+    <Stage/>
+    <Tally/>
+    <Controls/>
     if @visit is some(visit) {
       <Visitor visit={visit} on.finish={game.finish_listening()}/>
     }
   </div>
+}
+
+view Stage() {
+  live walked_ms = game.journey.elapsed_ms
+  live stop = game.journey.stop()
+  live scene = game.journey.scene()
+  live is_listening = game.journey.visit is not none
+
+  <Landscape walked_ms={@walked_ms} progress={F64(@walked_ms) / F64(game.journey.total_ms())}>
+    if not @is_listening {
+      <Passing part={F64(@walked_ms - @stop * stop_ms) / F64(stop_ms)}>
+        <Roadside scene={@scene} is_on_left={@stop % 2 == 1}/>
+      </Passing>
+    }
+    <g class="foreground">
+      if not @is_listening { <g transform="translate(0 425)"><Signpost/></g> }
+      <g transform="translate(0 590)"><Hero walked_ms={@walked_ms}/></g>
+    </g>
+  </Landscape>
+}
+
+view Signpost() {
+  live sign = game.signposts.sign
+  live mark = game.signposts.mark
+  live time_left = 1.0 - F64(game.signposts.age_ms) / F64(game.signposts.patience_ms())
+
+  <g
+    class="signpost to-{@sign.answer().name}"
+    class.sorted={@mark == :correct}
+    class.shaken={@mark == :wrong}
+    class.gone={@mark == :too_slow}
+  >
+    <SignArt sign={@sign}/>
+  </g>
+  <g class="caption" class.scolding={@mark is some(:wrong | :too_slow)}>
+    <rect x="-92" y="-42" width="184" height="32" rx="16"/>
+    <text y="-20">{caption(@sign, @mark)}</text>
+    if @mark is none { <path d="M{-70.0 * @time_left} -3h{140.0 * @time_left}"/> }
+  </g>
+}
+
+table caption(sign: Sign, mark: Mark?) -> Str {
+  _          | some(:wrong)    => "Wrong way!"
+  _          | some(:too_slow) => "Too slow!"
+  :miles(_)  | _               => "The shorter way"
+  :word(_)   | _               => "Trust the word"
+  :goblin(_) | _               => "Goblins lie"
+}
+
+view Tally() {
+  live sorted = game.signposts.score.correct
+  live streak = game.signposts.streak
+
+  <dl class="tally">
+    <div><dt>"Signs"</dt><dd>"{@sorted}"</dd></div>
+    <div class.hot={@streak >= 10}><dt>"Streak"</dt><dd>"{@streak}"</dd></div>
+  </dl>
 }

@@ -49,3 +49,16 @@ pub fn pass_stops(tab: BrowserTab, count: Int) {
 pub fn walk_to_the_end(tab: BrowserTab) {
   while is_on_road(tab) { _ = next_stop(tab) }
 }
+
+// Works out which key the sign calls for, from its words.
+pub fn answer_to_sign(tab: BrowserTab) -> Text {
+  sign = tab.attribute(css(".signpost [role=img]"), "aria-label") else panic("the sign has no name")
+  is_left = match sign.words().list() {
+    ["Left", left, _, _, right, _] => (left.to_int() else 0) < (right.to_int() else 0)
+    ["A", "sign", "says", side] => side == "left"
+    ["A", "goblin", "says", side] => side == "right"
+    else => panic("what does “{sign}” mean?")
+  }
+
+  if is_left { "left" } else { "right" }
+}

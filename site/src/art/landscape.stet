@@ -15,6 +15,7 @@ const tuft_count = 18
 // `progress` goes from 0 in the morning to 1 at the castle gate.
 pub view Landscape(walked_ms: Int, progress: F64, children: view()) {
   <svg class="landscape" viewBox="-350 0 700 600">
+    <g class="world">
     <g aria-hidden="true">
       <Sky progress={progress}/>
       <Hills/>
@@ -23,6 +24,7 @@ pub view Landscape(walked_ms: Int, progress: F64, children: view()) {
       <Verge walked_ms={walked_ms}/>
     </g>
     children()
+    </g>
   </svg>
 }
 

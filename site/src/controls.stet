@@ -1,0 +1,44 @@
+// The keys and the buttons that work on the road.
+import icons { Icon }
+import widgets/shortcuts { Command, KeyCaps }
+import ./game
+
+type Move = left | right
+
+const commands: List<Command<Move>> = [
+  Command { id: :left, label: "Left", keys: "left" },
+  Command { id: :right, label: "Right", keys: "right" },
+]
+
+var listener = shortcuts.Listener()
+
+// A key that's held down counts once, or it would answer signs that haven't been read.
+pub fn press(event: KeyEvent) {
+  if game.screen != :road { return }
+  move = @listener.press(event, commands) else return
+  if not event.repeat { make(move) }
+}
+
+fn make(move: Move) {
+  match move {
+    :left => game.choose(:left)
+    :right => game.choose(:right)
+  }
+}
+
+pub view Controls() {
+  <nav class="controls" aria-label="Controls">
+    <Control move={:left}><Icon name={icons.arrow_big_left}/></Control>
+    <Control move={:right}><Icon name={icons.arrow_big_right}/></Control>
+  </nav>
+}
+
+view Control(move: Move, children: view()) {
+  command = commands.first_where(command => command.id == move) else return
+
+  <button class={move.name} aria-label={command.label} on.click={make(move)}>
+    children()
+    <span>{command.label}</span>
+    <span class="key"><KeyCaps keys={command.keys}/></span>
+  </button>
+}
