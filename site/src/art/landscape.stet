@@ -16,14 +16,14 @@ const tuft_count = 18
 pub view Landscape(walked_ms: Int, progress: F64, children: view()) {
   <svg class="landscape" viewBox="-350 0 700 600">
     <g class="world">
-    <g aria-hidden="true">
-      <Sky progress={progress}/>
-      <Hills/>
-      <g transform="translate(0 {horizon + 2.0}) scale({0.4 + 0.6 * progress})"><Castle/></g>
-      <Ground/>
-      <Verge walked_ms={walked_ms}/>
-    </g>
-    children()
+      <g aria-hidden="true">
+        <Sky progress={progress}/>
+        <Hills/>
+        <g transform="translate(0 {horizon + 2.0}) scale({0.4 + 0.6 * progress})"><Castle/></g>
+        <Ground/>
+        <Verge walked_ms={walked_ms}/>
+      </g>
+      children()
     </g>
   </svg>
 }
