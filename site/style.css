@@ -91,3 +91,5 @@ kbd.shortcut kbd, kbd:not(.shortcut) {
   color: var(--ink);
   font: bold 0.75rem/1.4 system-ui, sans-serif;
 }
+
+.snapshot { display: block; border-radius: 14px; background: var(--meadow); }

@@ -9,8 +9,8 @@
 
 button { flex: 0 1 12rem; min-width: 0; padding: 0.4rem 0.5rem; }
 button :global(svg) { width: 2rem; height: 2rem; flex: none; }
-.left, .right { background: #f5cd54; }
-.left:hover, .right:hover { background: #f9db7a; }
+.turn { background: #f5cd54; }
+.turn:hover { background: #f9db7a; }
 
 @media (hover: none), (max-width: 640px) {
   .key { display: none; }
@@ -20,5 +20,5 @@ button :global(svg) { width: 2rem; height: 2rem; flex: none; }
 @media (max-width: 640px) {
   .controls { gap: 0.5rem; }
   button { flex: 1; flex-direction: column; gap: 0; min-height: 5rem; font-size: 0.85rem; }
-  .left, .right { flex: 1.35; }
+  .turn { flex: 1.35; }
 }

@@ -1,12 +1,15 @@
 // The keys and the buttons that work on the road.
 import icons { Icon }
 import widgets/shortcuts { Command, KeyCaps }
+import ./art/portraits { SatchelPortrait }
 import ./game
 
-type Move = left | right
+type Move = left | satchel | right
 
 const commands: List<Command<Move>> = [
   Command { id: :left, label: "Left", keys: "left" },
+  Command { id: :satchel, label: "Satchel", keys: "space" },
+  Command { id: :satchel, label: "Satchel", keys: "down" },
   Command { id: :right, label: "Right", keys: "right" },
 ]
 
@@ -22,6 +25,7 @@ pub fn press(event: KeyEvent) {
 fn make(move: Move) {
   match move {
     :left => game.choose(:left)
+    :satchel => game.stop_for(:satchel)
     :right => game.choose(:right)
   }
 }
@@ -29,6 +33,7 @@ fn make(move: Move) {
 pub view Controls() {
   <nav class="controls" aria-label="Controls">
     <Control move={:left}><Icon name={icons.arrow_big_left}/></Control>
+    <Control move={:satchel}><SatchelPortrait/></Control>
     <Control move={:right}><Icon name={icons.arrow_big_right}/></Control>
   </nav>
 }
@@ -36,7 +41,7 @@ pub view Controls() {
 view Control(move: Move, children: view()) {
   command = commands.first_where(command => command.id == move) else return
 
-  <button class={move.name} aria-label={command.label} on.click={make(move)}>
+  <button class.turn={move is :left | :right} aria-label={command.label} on.click={make(move)}>
     children()
     <span>{command.label}</span>
     <span class="key"><KeyCaps keys={command.keys}/></span>

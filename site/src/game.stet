@@ -1,25 +1,42 @@
 // The state of the game, and everything that a player can do to it.
+import ./errand { Item }
 import ./journey { Journey }
 import ./planner
 import ./route { Length, Route }
 import ./signposts { Side, Signposts }
+import ./words
 
 // A hidden or struggling tab gets few frames. The road waits for it, and doesn't leap ahead.
 const longest_frame_ms = 250
+const narration_ms = 2500
 
 pub type Screen = title | road | ending
+
+// Why the player has stopped the road.
+pub type Halt = satchel
+
+// What the hero has just done with an item.
+pub data Deed { item: Item, narration: Text, at_ms: Int }
 
 pub var screen = Screen.title
 pub var route = Route { length: :stroll, number: 1 }
 pub var journey = Journey(planner.plan(@route))
 pub var signposts = Signposts(@route)
+pub var halt: Halt? = none
+var last_deed: Deed? = none
 
-pub live is_walking = @screen == :road and @journey.is_under_way()
+pub live is_walking = @screen == :road and @halt is none and @journey.is_under_way()
+
+pub live recent_deed = match @last_deed {
+  some(deed) if @journey.elapsed_ms < deed.at_ms + narration_ms => some(deed)
+  else => none
+}
 
 pub fn set_out(chosen: Route) {
   @route = chosen
   @journey = Journey(planner.plan(chosen))
   @signposts = Signposts(chosen)
+  (@halt, @last_deed) = (none, none)
   @screen = :road
 }
 
@@ -33,6 +50,24 @@ pub fn finish_listening() { @journey.finish_listening() }
 
 pub fn choose(side: Side) {
   if @is_walking { _ = @signposts.choose(side) }
+}
+
+pub fn stop_for(reason: Halt) {
+  if @is_walking { @halt = reason }
+}
+
+pub fn walk_on() { @halt = none }
+
+// The hero is told what they did, and has to wait for the castle to hear if it was right.
+pub fn use_item(item: Item) {
+  narration = match @journey.use_item(item) {
+    :used => words.narration(item, @journey.scene())
+    :stray => words.stray(item)
+    :refused => return
+  }
+
+  @last_deed = Deed { item, narration, at_ms: @journey.elapsed_ms }
+  walk_on()
 }
 
 task walk {

@@ -8,6 +8,21 @@
   touch-action: manipulation;
 }
 
+.highway > :global(.landscape) { grid-area: 1 / 1; }
+
+.narration {
+  grid-area: 1 / 1;
+  place-self: end center;
+  margin: 0.5rem;
+  padding: 0.3rem 0.9rem;
+  border-radius: 14px;
+  background: var(--ink);
+  color: var(--paper);
+  text-align: center;
+}
+
+.narration:empty { padding: 0; }
+
 .tally { position: absolute; top: 0.75rem; left: 0.75rem; display: flex; gap: 0.5rem; margin: 0; }
 
 .tally div {
@@ -35,6 +50,14 @@ dd { margin: 0; font-size: 1.5rem; font-weight: bold; line-height: 1.1; }
 .sorted { animation: fly-off 0.3s ease-in forwards; }
 .shaken { animation: shake 0.45s; }
 .gone { animation: fade 0.4s forwards; }
+
+.flourish { animation: flourish 1.1s ease-out forwards; }
+
+@keyframes flourish {
+  from { translate: -16px -40px; scale: 0.3; }
+  30%, 70% { translate: -80px -110px; scale: 1.4; opacity: 1; }
+  to { translate: -80px -140px; scale: 1.4; opacity: 0; }
+}
 
 @keyframes spring-up { from { scale: 0.8 0.2; } }
 @keyframes fade { to { opacity: 0; } }

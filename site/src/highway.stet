@@ -1,9 +1,11 @@
 // The screen on which the hero walks.
 import ./art/hero { Hero }
+import ./art/items { ItemArt }
 import ./art/landscape { Landscape, Passing, Roadside }
 import ./art/signs { SignArt }
 import ./controls { Controls }
 import ./game
+import ./satchel { Satchel }
 import ./scene { stop_ms }
 import ./signposts { Mark, Sign }
 import ./visitor { Visitor }
@@ -14,7 +16,9 @@ pub view Highway() {
   <div class="highway">
     <Stage/>
     <Tally/>
+    <p class="narration" role="status">{game.recent_deed?.narration else ""}</p>
     <Controls/>
+    if game.halt == :satchel { <Satchel/> }
     if @visit is some(visit) {
       <Visitor visit={visit} on.finish={game.finish_listening()}/>
     }
@@ -35,7 +39,12 @@ view Stage() {
     }
     <g class="foreground">
       if not @is_listening { <g transform="translate(0 425)"><Signpost/></g> }
-      <g transform="translate(0 590)"><Hero walked_ms={@walked_ms}/></g>
+      <g transform="translate(0 590)">
+        <Hero walked_ms={@walked_ms}/>
+        if game.recent_deed is some(deed) {
+          <g key={deed.item} class="flourish" aria-hidden="true"><ItemArt item={deed.item}/></g>
+        }
+      </g>
     </g>
   </Landscape>
 }

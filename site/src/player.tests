@@ -62,3 +62,8 @@ pub fn answer_to_sign(tab: BrowserTab) -> Text {
 
   if is_left { "left" } else { "right" }
 }
+
+pub fn use_item(tab: BrowserTab, label: Str) {
+  tab.click("Satchel")
+  tab.click(label)
+}

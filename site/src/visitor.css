@@ -1,6 +1,6 @@
 .visitor { width: min(30rem, 100vw - 1.5rem); }
 
-header { display: flex; align-items: center; gap: 0.9rem; }
+header { display: flex; flex-wrap: nowrap; justify-content: start; align-items: center; gap: 0.9rem; }
 header :global(.face) { width: 5.5rem; flex: none; }
 h2 { margin: 0; font-size: 1.35rem; }
 

@@ -1,7 +1,7 @@
 // Puts errands into sentences.
 import ./errand { Item, Wish }
 import ./road { Visit }
-import ./scene { stop_ms, stop_seconds }
+import ./scene { Scene, stop_ms, stop_seconds }
 import ./villagers { owner_of }
 
 // The time as the hero's watch shows it, such as 1:05.
@@ -36,6 +36,17 @@ pub fn cue_words(wish: Wish) -> Text {
 }
 
 pub fn request(item: Item, wish: Wish) -> Text { "{deed(item)} {cue_words(wish)}" }
+
+// What the hero does with an item in this scene, whether or not it's the right one.
+pub fn narration(item: Item, scene: Scene) -> Text {
+  if item.way == :time { return "You {deed(item)}." }
+  is_for_creature = item.way == :creature or item == :net
+  "You {deed(item)} the {if is_for_creature { scene.creature.words() } else { scene.place.words() }}."
+}
+
+pub fn stray(item: Item) -> Text {
+  "Nobody has asked about the {item.name}, so you put it back."
+}
 
 // What a villager says: some chatter, and then the sentence that matters.
 pub data Speech { chatter: Text, point: Text }

@@ -77,3 +77,12 @@ view Bloom(x: Int, y: Int, color: Literal) {
     <circle r="3" fill={gold}/>
   </g>
 }
+
+pub view SatchelArt() {
+  <g class="ink">
+    <path d="M-18-10q18-36 36 0" fill="none"/>
+    <rect x="-27" y="-12" width="54" height="40" rx="10" fill="#cf9552"/>
+    <path d="M-27-2q0-10 10-10h34q10 0 10 10q-27 24-54 0z" fill={wood}/>
+    <circle cy="10" r="5" fill={gold}/>
+  </g>
+}

@@ -1,10 +1,10 @@
 // Small pictures that stand by themselves, outside the landscape.
 import ../cue { Cue }
 import ../errand { Item }
-import ../scene { Creature, Place }
+import ../scene { Creature, Place, Scene }
 import ./creatures { CreatureArt }
 import ./faces { FaceArt }
-import ./items { ItemArt }
+import ./items { ItemArt, SatchelArt }
 import ./places { LandmarkArt, PlaceArt }
 import ./watch { WatchArt }
 
@@ -18,8 +18,19 @@ pub view CreaturePortrait(creature: Creature) {
   <svg viewBox="-76 -138 152 152" aria-hidden="true"><CreatureArt creature={creature}/></svg>
 }
 
+pub view ScenePortrait(scene: Scene) {
+  <svg class="snapshot" viewBox="-185 -262 320 320" aria-hidden="true">
+    <PlaceArt place={scene.place}/>
+    <g transform="translate(-100 42)"><CreatureArt creature={scene.creature}/></g>
+  </svg>
+}
+
 pub view ItemPortrait(item: Item) {
   <svg viewBox="-32 -32 64 64" aria-hidden="true"><ItemArt item={item}/></svg>
+}
+
+pub view SatchelPortrait() {
+  <svg viewBox="-32 -32 64 64" aria-hidden="true"><SatchelArt/></svg>
 }
 
 pub view VillagerPortrait(owner: Item) {

@@ -1,0 +1,69 @@
+import test_tabs { BrowserTab, css, wait }
+import ./player { pass_stops, roadside, set_out, use_item }
+
+with test_tabs
+
+fn is_open(tab: BrowserTab) -> Bool { tab.count(css(".satchel")) == 1 }
+
+test "the road waits while the satchel is open, and Space or Escape shuts it" {
+  tab = set_out()
+  here = roadside(tab)
+  tab.press("space")
+  wait(20s)
+  expect tab.texts(css(".here")) == ["You stop by {here}."]
+  tab.press(each("space", "escape"))
+  expect not is_open(tab) and roadside(tab) == here
+  wait(4s)
+  expect tab.is_visible("Widow Marl")
+}
+
+test "holding Space down opens the satchel and leaves it open" {
+  tab = set_out()
+  tab.key_down("space")
+  for _ in 0..3 { tab.key_repeat("space") }
+  tab.key_up("space")
+  expect is_open(tab)
+}
+
+test "an item is used by its first letter, and only once" {
+  tab = set_out()
+  pass_stops(tab, 8)
+  tab.press("down")
+  tab.press("n")
+  expect not is_open(tab) and tab.is_visible("You take the net and grab the black goat.")
+  tab.press("space")
+  tab.press("n")
+  expect is_open(tab) and tab.is_disabled("Net") and tab.is_enabled("Coin")
+}
+
+test "an item that nobody has asked about goes back in the satchel" {
+  tab = set_out()
+  use_item(tab, "Net")
+  expect tab.is_visible("Nobody has asked about the net, so you put it back.")
+  tab.click("Satchel")
+  expect tab.is_enabled("Net")
+}
+
+test "the satchel looks the same before a request, at its chance, and after it's canceled" {
+  tab = set_out()
+  var contents = Set<List<Text>>()
+  for stops in [0, 8, 1] {
+    pass_stops(tab, stops)
+    tab.click("Satchel")
+    expect tab.count(css(".items button:enabled")) == 12
+    contents.add(tab.texts(css(".items button")))
+    tab.click("Nothing, walk on")
+  }
+
+  expect contents.size == 1
+}
+
+test "what the hero did is told for a moment, and then it's gone" {
+  tab = set_out()
+  pass_stops(tab, 4)
+  use_item(tab, "Coin")
+  (_, some(place)) = roadside(tab).cut_text(" at a ") else panic("the scene has no place")
+  expect tab.texts(css(".narration")) == ["You leave the coin at the {place}."]
+  wait(3s)
+  expect not tab.screen().contains("coin")
+}
