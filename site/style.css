@@ -80,6 +80,7 @@ dialog.parchment {
   color: var(--ink);
 }
 
+dialog.pause { width: min(24rem, 100vw - 1.5rem); }
 dialog.parchment > * { margin: 0; }
 dialog.parchment::backdrop { background: #3a2a2233; backdrop-filter: none; }
 

@@ -7,12 +7,12 @@
   background: var(--dark-paper);
 }
 
-button { flex: 0 1 12rem; min-width: 0; padding: 0.4rem 0.5rem; }
+button { flex: 0 1 13rem; min-width: 0; padding: 0.4rem 0.5rem; }
 button :global(svg) { width: 2rem; height: 2rem; flex: none; }
 .turn { background: #f5cd54; }
 .turn:hover { background: #f9db7a; }
 
-@media (hover: none), (max-width: 640px) {
+@media (hover: none), (max-width: 860px) {
   .key { display: none; }
 }
 

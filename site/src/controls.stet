@@ -1,16 +1,18 @@
 // The keys and the buttons that work on the road.
 import icons { Icon }
 import widgets/shortcuts { Command, KeyCaps }
-import ./art/portraits { SatchelPortrait }
+import ./art/portraits { SatchelPortrait, WatchPortrait }
 import ./game
 
-type Move = left | satchel | right
+type Move = left | right | satchel | watch | pause
 
 const commands: List<Command<Move>> = [
   Command { id: :left, label: "Left", keys: "left" },
   Command { id: :satchel, label: "Satchel", keys: "space" },
   Command { id: :satchel, label: "Satchel", keys: "down" },
   Command { id: :right, label: "Right", keys: "right" },
+  Command { id: :watch, label: "Watch", keys: "up" },
+  Command { id: :pause, label: "Pause", keys: "escape" },
 ]
 
 var listener = shortcuts.Listener()
@@ -26,6 +28,8 @@ fn make(move: Move) {
   match move {
     :left => game.choose(:left)
     :satchel => game.stop_for(:satchel)
+    :watch => game.glance_at_watch()
+    :pause => game.stop_for(:pause)
     :right => game.choose(:right)
   }
 }
@@ -33,6 +37,7 @@ fn make(move: Move) {
 pub view Controls() {
   <nav class="controls" aria-label="Controls">
     <Control move={:left}><Icon name={icons.arrow_big_left}/></Control>
+    <Control move={:watch}><WatchPortrait/></Control>
     <Control move={:satchel}><SatchelPortrait/></Control>
     <Control move={:right}><Icon name={icons.arrow_big_right}/></Control>
   </nav>

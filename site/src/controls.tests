@@ -1,5 +1,5 @@
 import test_tabs { BrowserTab, css, wait }
-import ./player { answer_to_sign, has_visitor, hear_out, set_out }
+import ./player { answer_to_sign, has_visitor, hear_out, is_on_road, pass_stops, set_out }
 
 with test_tabs
 
@@ -53,4 +53,52 @@ test "no sign is sorted or lost while a villager talks" {
   for key in ["left", "right"] { tab.press(key) }
   _ = hear_out(tab)
   expect tally(tab) == ["1", "1"]
+}
+
+fn read_watch(tab: BrowserTab) -> List<Text> {
+  tab.press("up")
+  tab.texts(css(".watch"))
+}
+
+test "the watch shows only for a glance, and doesn't count the time that villagers take" {
+  tab = set_out()
+  expect tab.count(css(".watch")) == 0
+  pass_stops(tab, 12)
+  expect read_watch(tab) == ["0:36"]
+  wait(1300ms)
+  expect tab.texts(css(".watch")) == ["0:37"]
+  wait(750ms)
+  expect tab.count(css(".watch")) == 0
+}
+
+test "a pause stops the watch and the signs" {
+  tab = set_out()
+  wait(1500ms)
+  match each(1..=3) {
+    1 => tab.press("escape")
+    2 => tab.click("Pause")
+    else => {
+      tab.hide()
+      tab.show()
+    }
+  }
+
+  wait(1m)
+  tab.press(answer_to_sign(tab))
+  tab.click("Walk on")
+  expect read_watch(tab) == ["0:01"] and tally(tab) == ["0", "0"]
+}
+
+test "a journey that's given up leaves nothing behind for the next" {
+  tab = set_out()
+  tab.press(answer_to_sign(tab))
+  pass_stops(tab, 1)
+  for key in ["up", "space", "n", "escape"] { tab.press(key) }
+  tab.click("Give up and go home")
+  expect not is_on_road(tab)
+  tab.click(css(".shared"))
+  expect tally(tab) == ["0", "0"] and tab.count(css(".watch")) == 0
+  expect not tab.screen().contains("net") and read_watch(tab) == ["0:00"]
+  tab.click("Satchel")
+  expect tab.is_enabled("Net")
 }

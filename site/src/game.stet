@@ -9,11 +9,12 @@ import ./words
 // A hidden or struggling tab gets few frames. The road waits for it, and doesn't leap ahead.
 const longest_frame_ms = 250
 const narration_ms = 2500
+const glance_ms = 1500
 
 pub type Screen = title | road | ending
 
 // Why the player has stopped the road.
-pub type Halt = satchel
+pub type Halt = satchel | pause
 
 // What the hero has just done with an item.
 pub data Deed { item: Item, narration: Text, at_ms: Int }
@@ -24,8 +25,11 @@ pub var journey = Journey(planner.plan(@route))
 pub var signposts = Signposts(@route)
 pub var halt: Halt? = none
 var last_deed: Deed? = none
+pub var glance_count = 0
+var glance_ends_ms = 0
 
 pub live is_walking = @screen == :road and @halt is none and @journey.is_under_way()
+pub live is_watch_out = @journey.elapsed_ms < @glance_ends_ms
 
 pub live recent_deed = match @last_deed {
   some(deed) if @journey.elapsed_ms < deed.at_ms + narration_ms => some(deed)
@@ -37,6 +41,7 @@ pub fn set_out(chosen: Route) {
   @journey = Journey(planner.plan(chosen))
   @signposts = Signposts(chosen)
   (@halt, @last_deed) = (none, none)
+  (@glance_count, @glance_ends_ms) = (0, 0)
   @screen = :road
 }
 
@@ -50,6 +55,13 @@ pub fn finish_listening() { @journey.finish_listening() }
 
 pub fn choose(side: Side) {
   if @is_walking { _ = @signposts.choose(side) }
+}
+
+// The watch stays in a pocket, so looking at it is one more thing to remember.
+pub fn glance_at_watch() {
+  if not @is_walking { return }
+  if not @is_watch_out { @glance_count += 1 }
+  @glance_ends_ms = @journey.elapsed_ms + glance_ms
 }
 
 pub fn stop_for(reason: Halt) {
@@ -68,6 +80,13 @@ pub fn use_item(item: Item) {
 
   @last_deed = Deed { item, narration, at_ms: @journey.elapsed_ms }
   walk_on()
+}
+
+task pause_when_away {
+  loop {
+    await Window.wait_for(["blur", "visibilitychange"])
+    stop_for(:pause)
+  }
 }
 
 task walk {

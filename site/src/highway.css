@@ -39,6 +39,28 @@
 dt { color: var(--ink); font-size: 0.8rem; }
 dd { margin: 0; font-size: 1.5rem; font-weight: bold; line-height: 1.1; }
 
+.corner { position: absolute; top: 0.75rem; right: 0.75rem; display: flex; gap: 0.5rem; }
+.corner button { width: 2.9rem; padding: 0; }
+
+.watch {
+  grid-area: 1 / 1;
+  place-self: start center;
+  display: flex;
+  align-items: center;
+  gap: 0.5rem;
+  margin: max(0.75rem, 9vh) 0 0;
+  padding: 0.2rem 1.1rem 0.2rem 0.5rem;
+  border: 3px solid var(--ink);
+  border-radius: 3rem;
+  background: var(--paper);
+  font-size: 2.2rem;
+  font-weight: bold;
+  font-variant-numeric: tabular-nums lining-nums;
+  animation: spring-up 0.12s ease-out;
+}
+
+.watch :global(svg) { width: 3.5rem; }
+
 .caption rect { fill: var(--ink); }
 .caption.scolding rect { fill: #b8402a; }
 .caption text { fill: var(--paper); font-size: 18px; font-weight: bold; text-anchor: middle; }
@@ -70,5 +92,6 @@ dd { margin: 0; font-size: 1.5rem; font-weight: bold; line-height: 1.1; }
 /* A tall window has room to bring the sign down the road, clear of the scenery. */
 @media (max-aspect-ratio: 2 / 3) {
   .highway :global(.world) { transform: translateY(-150px); }
+  .watch { margin-top: 4.75rem; }
   .foreground { transform: translateY(170px) scale(1.2); }
 }

@@ -1,14 +1,18 @@
 // The screen on which the hero walks.
+import icons { Icon }
 import ./art/hero { Hero }
 import ./art/items { ItemArt }
 import ./art/landscape { Landscape, Passing, Roadside }
+import ./art/portraits { WatchPortrait }
 import ./art/signs { SignArt }
 import ./controls { Controls }
 import ./game
+import ./pause { Pause }
 import ./satchel { Satchel }
 import ./scene { stop_ms }
 import ./signposts { Mark, Sign }
 import ./visitor { Visitor }
+import ./words
 
 pub view Highway() {
   live visit = game.journey.visit
@@ -16,9 +20,19 @@ pub view Highway() {
   <div class="highway">
     <Stage/>
     <Tally/>
+    if game.is_watch_out { <Watch/> }
+    <div class="corner">
+      <button aria-label="Pause" on.click={game.stop_for(:pause)}>
+        <Icon name={icons.pause}/>
+      </button>
+    </div>
     <p class="narration" role="status">{game.recent_deed?.narration else ""}</p>
     <Controls/>
-    if game.halt == :satchel { <Satchel/> }
+    match game.halt {
+      some(:satchel) => <Satchel/>
+      some(:pause) => <Pause/>
+      none => {}
+    }
     if @visit is some(visit) {
       <Visitor visit={visit} on.finish={game.finish_listening()}/>
     }
@@ -85,4 +99,10 @@ view Tally() {
     <div><dt>"Signs"</dt><dd>"{@sorted}"</dd></div>
     <div class.hot={@streak >= 10}><dt>"Streak"</dt><dd>"{@streak}"</dd></div>
   </dl>
+}
+
+view Watch() {
+  live ms = game.journey.elapsed_ms
+
+  <p class="watch" role="timer"><WatchPortrait ms={@ms}/>{words.clock_time(@ms)}</p>
 }
