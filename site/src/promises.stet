@@ -1,8 +1,9 @@
 // What a player can count on, for any road and any way of playing it. These are only for the
 // prover.
 import ./cue { wrong_details }
-import ./errand { Errand, Span, Wish }
+import ./errand { Errand, Outcome, Span, Wish }
 import ./journey { Journey }
+import ./report { errands_that_ended }
 import ./road { Road }
 import ./scene { stop_ms }
 
@@ -62,4 +63,20 @@ pub proof fn blame_is_fair(journey: Journey, errand: Errand) {
     some(:canceled(stop)) =>
       was_run_in(journey, errand, Span { from: stop, to: journey.road.scenes.size })
   }
+}
+
+// Each request is listed under one of the five categories and no other, so their sizes add up.
+pub proof fn exactly_one_category(journey: Journey) {
+  claim every errand in journey.road.errands {
+    every outcome: Outcome {
+      errands_that_ended(journey, outcome).has(errand) == (outcome == journey.outcome(errand))
+    }
+  }
+
+  claim journey.road.errands.size
+    == errands_that_ended(journey, :done).size
+      + errands_that_ended(journey, :missed).size
+      + errands_that_ended(journey, :mistimed).size
+      + errands_that_ended(journey, :rightly_dropped).size
+      + errands_that_ended(journey, :wrongly_done).size
 }
