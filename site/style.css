@@ -10,6 +10,8 @@
   --paper: #fdf5e1;
   --dark-paper: #f3e4c2;
   --meadow: #cfe5a4;
+  --done: #3a7d44;
+  --wrongly-done: #b8402a;
   --font-sans: "Iowan Old Style", "Palatino Linotype", Palatino, Georgia, "DejaVu Serif", serif;
   --font-heading: var(--font-sans);
   --font-size: 1rem;
@@ -94,3 +96,9 @@ kbd.shortcut kbd, kbd:not(.shortcut) {
 }
 
 .snapshot { display: block; border-radius: 14px; background: var(--meadow); }
+
+.ended-done { --tone: var(--done); }
+.ended-missed { --tone: #6b6670; }
+.ended-mistimed { --tone: #a5620a; }
+.ended-rightly_dropped { --tone: #2d68a8; }
+.ended-wrongly_done { --tone: var(--wrongly-done); }

@@ -1,5 +1,6 @@
 import ./art/patterns { Patterns }
 import ./controls
+import ./ending { Ending }
 import ./game
 import ./highway { Highway }
 import ./title { Title }
@@ -10,7 +11,7 @@ view Page() {
     match game.screen {
       :title => <Title/>
       :road => <Highway/>
-      :ending => <button on.click={game.go_home()}>"Back to the village"</button>
+      :ending => <Ending/>
     }
   </main>
 }

@@ -67,3 +67,15 @@ pub fn use_item(tab: BrowserTab, label: Str) {
   tab.click("Satchel")
   tab.click(label)
 }
+
+// Walks a whole road, and uses each item at the start of its stop.
+pub fn walk_using(tab: BrowserTab, uses: [(Int, Str)]) {
+  var stop = 0
+  for (at, label) in uses {
+    pass_stops(tab, at - stop)
+    stop = at
+    use_item(tab, label)
+  }
+
+  walk_to_the_end(tab)
+}

@@ -37,6 +37,11 @@ pub fn cue_words(wish: Wish) -> Text {
 
 pub fn request(item: Item, wish: Wish) -> Text { "{deed(item)} {cue_words(wish)}" }
 
+pub fn heading(item: Item, wish: Wish) -> Text {
+  text = request(item, wish)
+  text[..1].upper_ascii() + text[1..]
+}
+
 // What the hero does with an item in this scene, whether or not it's the right one.
 pub fn narration(item: Item, scene: Scene) -> Text {
   if item.way == :time { return "You {deed(item)}." }

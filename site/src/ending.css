@@ -1,0 +1,45 @@
+.arrival { position: relative; height: 24rem; border-bottom: 3px solid var(--ink); }
+.arrival :global(.world) { transform: translateY(95px); }
+hgroup { position: absolute; inset: 0.75rem 1rem auto; text-align: center; }
+hgroup p { margin: 0; color: var(--ink); font-style: italic; }
+h1 { margin: 0; outline: none; font-size: clamp(1.5rem, 4.5vw, 2.6rem); line-height: 1.1; }
+
+.choices {
+  position: absolute;
+  inset: auto 0.5rem 1rem;
+  display: flex;
+  flex-wrap: wrap;
+  justify-content: center;
+  gap: 0.75rem;
+}
+
+.this-journey { display: grid; gap: 0.9rem; }
+.figures { margin: 0; color: var(--faded-ink); text-align: center; }
+
+.outcomes { display: flex; flex-wrap: wrap; gap: 0.5rem; margin: 0; }
+
+.outcomes div {
+  display: flex;
+  flex: 1 1 6.5rem;
+  flex-direction: column-reverse;
+  justify-content: start;
+  padding: 0.5rem;
+  border-radius: 14px;
+  background: var(--tone);
+  color: #fffcf3;
+  text-align: center;
+}
+
+.outcomes .nil { background: var(--dark-paper); color: var(--faded-ink); }
+dt { color: inherit; font-size: 1rem; }
+dd { margin: 0; font-size: 1.9rem; font-weight: bold; line-height: 1.1; }
+
+.dead > p { margin-bottom: 0; }
+.dead ul { display: grid; gap: 0.75rem; margin: 0; padding: 0; list-style: none; }
+.dead li { display: grid; grid-template-columns: 3.5rem 1fr; align-items: center; gap: 0.75rem; }
+.dead li p { margin: 0; font-style: italic; }
+.dead strong { color: var(--wrongly-done); font-size: 1.1rem; }
+
+@media (max-width: 640px) {
+  .choices button { padding-inline: 0.6rem; font-size: 0.9rem; }
+}

@@ -1,0 +1,90 @@
+// The journey's end.
+import ./art/hero { Hero }
+import ./art/landscape { Landscape }
+import ./art/portraits { VillagerPortrait }
+import ./epilogue
+import ./errand { Outcome }
+import ./game
+import ./recall_bars { RecallBars }
+import ./report { errands_that_ended, recalls_of }
+import ./villagers { owner_of }
+import ./words
+
+pub view Ending() {
+  live recalls = recalls_of(game.journey)
+
+  // The buttons are at the top, away from fingers that are still tapping Left and Right.
+  <header class="arrival">
+    <Landscape walked_ms={0} progress={1.0}>
+      <g transform="translate(0 370) scale(0.8)"><Hero walked_ms={0}/></g>
+    </Landscape>
+    <hgroup>
+      <p>"Journey’s end · {game.route.title()}"</p>
+      <h1 tabindex="-1" autofocus>{epilogue.verdict(@recalls)}</h1>
+    </hgroup>
+    <div class="choices">
+      <button class="primary" on.click={game.set_out_on_new_road(game.route.length)}>
+        "Walk a new road"
+      </button>
+      <button on.click={game.go_home()}>"Back to the village"</button>
+    </div>
+  </header>
+  <div class="sheet">
+    <section class="this-journey" aria-label="This journey">
+      <RecallBars recalls={@recalls}/>
+      <Outcomes/>
+      <RoadFigures/>
+    </section>
+    <DeadErrands/>
+  </div>
+}
+
+view Outcomes() {
+  <dl class="outcomes">
+    for outcome in Outcome.all {
+      count = errands_that_ended(game.journey, outcome).size
+      <div class="ended-{outcome.name}" class.nil={count == 0}>
+        <dt>{outcome.label}</dt>
+        <dd>"{count}"</dd>
+      </div>
+    }
+  </dl>
+}
+
+view RoadFigures() {
+  score = game.signposts.score
+  strays = game.journey.stray_count
+
+  <p class="figures">
+    "You sorted {score.correct} of {score.total()} signs, with a best streak of {score.best_streak}, "
+    "and took {game.glance_count.with_noun("look", "looks")} at your watch."
+    if strays > 0 {
+      " You made {strays.with_noun("grab", "grabs")} for something that nobody had asked about."
+    }
+  </p>
+}
+
+view DeadErrands() {
+  live haunting = errands_that_ended(game.journey, :wrongly_done)
+
+  <section class="dead">
+    <h2>"Dead errands that you still did"</h2>
+    if @haunting.is_empty() {
+      <p>"None. You never acted on a request after it was canceled or changed."</p>
+    } else {
+      <ul>
+        for errand in @haunting key errand.item {
+          <li>
+            <VillagerPortrait owner={errand.item}/>
+            <div>
+              <strong>{words.heading(errand.item, errand.first)}</strong>
+              <p>
+                "{owner_of(errand.item).name}: “{epilogue.remark(game.journey, errand) else ""}”"
+              </p>
+            </div>
+          </li>
+        }
+      </ul>
+    }
+  </section>
+}

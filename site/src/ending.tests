@@ -1,0 +1,62 @@
+import test_tabs { BrowserTab, css, wait }
+import ./player { answer_to_sign, is_on_road, set_out, walk_to_the_end, walk_using }
+
+with test_tabs
+
+// Done, missed, mistimed, rightly dropped and wrongly done.
+fn outcomes(tab: BrowserTab) -> List<Text> { tab.texts(css(".outcomes dd")) }
+
+// By place, by creature and by time.
+fn shares(tab: BrowserTab) -> List<Text> { tab.texts(css(".this-journey .recall-bars strong")) }
+
+test "a hero who only walks misses every live errand, and drops the canceled ones" {
+  tab = set_out("trek-3")
+  walk_to_the_end(tab)
+  expect tab.texts(css("h1")) == ["It all slipped your mind"]
+  expect tab.texts(css(".outcomes dt"))
+    == ["Done", "Missed", "Mistimed", "Rightly dropped", "Wrongly done"]
+  expect outcomes(tab) == ["0", "6", "0", "2", "0"]
+  expect shares(tab) == ["0 of 2", "0 of 2", "0 of 2"]
+  expect tab.has_text(css(".dead"), "None.") and tab.count(css(".best")) == 0
+}
+
+test "a muddled hero sees their best way, and the dead errands that they did" {
+  tab = set_out()
+  walk_using(tab, [(7, "Net"), (11, "Coin"), (14, "Apple"), (26, "Horn")])
+  expect tab.texts(css("h1")) == ["You remember best by creature"]
+  expect outcomes(tab) == ["1", "0", "1", "0", "2"]
+  expect shares(tab) == ["0 of 1", "1 of 1", "0 of 1"]
+  expect tab.texts(css(".this-journey .best .way")) == ["By creature"]
+  expect tab.attribute(css(".this-journey .best rect"), "width") == "100%"
+  expect tab.texts(css(".dead strong"))
+    == ["Leave the coin at the red-roofed cottage", "Blow the horn in 45 seconds, at 1:21"]
+}
+
+test "the end counts signs, looks at the watch and strays" {
+  tab = set_out()
+  tab.press(answer_to_sign(tab))
+  wait(750ms)
+  tab.press(answer_to_sign(tab))
+  for key in ["up", "up"] { tab.press(key) }
+  walk_using(tab, [(2, "Kite")])
+
+  // The other 25 signs went by unanswered, one in every three and a half seconds.
+  expect tab.texts(css(".figures")) == [
+    "You sorted 2 of 27 signs, with a best streak of 2, and took 1 look at your watch. "
+      + "You made 1 grab for something that nobody had asked about.",
+  ]
+}
+
+test "keys that are still being pressed don't leave the report, but its buttons do" {
+  tab = set_out()
+  walk_to_the_end(tab)
+  for key in ["left", "space", "enter", "escape"] { tab.press(key) }
+  expect outcomes(tab) == ["0", "3", "0", "1", "0"]
+  tab.click("Walk a new road")
+  expect is_on_road(tab)
+  walk_to_the_end(tab)
+  expect tab.has_text(css("hgroup"), "Market Lane")
+    and not tab.texts(css("hgroup p"))[0].ends_with("no. 9")
+  tab.click("Back to the village")
+  expect tab.is_visible("While You’re Out, Hero")
+}

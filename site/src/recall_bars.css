@@ -1,0 +1,26 @@
+ul {
+  display: grid;
+  grid-template-columns: repeat(auto-fit, minmax(16rem, 1fr));
+  gap: 0.75rem;
+  margin: 0;
+  padding: 0;
+  list-style: none;
+}
+
+li {
+  display: grid;
+  grid-template-columns: 4rem 1fr auto;
+  align-items: center;
+  gap: 0 0.75rem;
+  padding: 0.7rem 1rem 0.7rem 0.7rem;
+  border: 3px solid var(--dark-paper);
+  border-radius: 16px;
+  background: #fffcf3;
+  font-size: 1.1rem;
+}
+
+.best { border-color: var(--ink); background: #fff0c4; }
+.emblem { grid-row: span 2; }
+.emblem :global(svg) { display: block; }
+.bar { grid-column: span 2; width: 100%; height: 1rem; border-radius: 1rem; background: #e6d5ae; }
+.bar rect { fill: var(--done); }
