@@ -5,6 +5,7 @@ import ./art/portraits { VillagerPortrait }
 import ./epilogue
 import ./errand { Outcome }
 import ./game
+import ./logbook { Logbook }
 import ./recall_bars { RecallBars }
 import ./report { errands_that_ended, recalls_of }
 import ./villagers { owner_of }
@@ -36,6 +37,7 @@ pub view Ending() {
       <RoadFigures/>
     </section>
     <DeadErrands/>
+    <Logbook journey={game.journey}/>
   </div>
 }
 

@@ -49,7 +49,7 @@ fn chance_words(wish: Wish) -> Text {
 // What was wrong with the moment, going by what the hero had been told at the time.
 fn mistake(journey: Journey, errand: Errand, used_ms: Int) -> Text {
   stop = used_ms / stop_ms
-  wish = if errand.latest().told_at <= stop { errand.latest() } else { errand.first }
+  wish = errand.wish_at(stop)
   scene = journey.road.scenes[stop]
   if wish.cue is :delay(_) {
     return if stop < wish.chance.from { ", too early" } else { ", too late" }

@@ -59,6 +59,11 @@ pub fn Errand.latest(self) -> Wish {
   if @twist is some(:changed(wish)) { wish } else { @first }
 }
 
+// The wording that the hero had most recently heard, at this stop.
+pub fn Errand.wish_at(self, stop: Int) -> Wish {
+  if @latest().told_at <= stop { @latest() } else { @first }
+}
+
 pub fn Errand.wishes(self) -> List<Wish> {
   if @twist is some(:changed(wish)) { [@first, wish] } else { [@first] }
 }

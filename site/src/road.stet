@@ -1,6 +1,6 @@
 // A road with its errands. The only way to get one is `Road.if_fair`, so every road keeps the
 // rules.
-import ./errand { Errand, Wish }
+import ./errand { Errand, Span, Wish }
 import ./scene { Scene }
 
 // Which wording of an errand a villager has come to give.
@@ -123,4 +123,11 @@ pub fn Road.visit_at(self, stop: Int) -> Visit? {
   }
 
   none
+}
+
+// The stops with a decoy for the errand, while it was live and its chance was still to come.
+pub fn Road.decoy_stops(self, errand: Errand) -> List<Int> {
+  until = if errand.twist is some(:canceled(stop)) { stop } else { errand.latest().chance.from }
+  Span { from: errand.first.told_at, to: until }.stops()
+    .filter(stop => errand.wish_at(stop).cue.is_decoy(@scenes[stop]))
 }

@@ -1,4 +1,3 @@
-import ./errand { Span }
 import ./samples {
   blow_horn, canceled_letter, changed_apple, grab_hen, plain_scene, sample_errands, sample_road,
   sample_scenes, scene_of,
@@ -53,4 +52,9 @@ test "each villager waits at their own stop" {
   expect road.visit_at(1) == Visit { errand: grab_hen, news: :asked }
   expect road.visit_at(7) == Visit { errand: canceled_letter, news: :canceled }
   expect road.visit_at(9) == Visit { errand: changed_apple, news: :changed }
+}
+
+test "the decoys on the way to a chance are found" {
+  road = sample_road()
+  expect sample_errands.map(errand => road.decoy_stops(errand)) == [[4], [5], [], []]
 }

@@ -36,7 +36,7 @@ view Sky(progress: F64) {
       <stop stop-color="#6fb9e8"/><stop offset="1" stop-color="#e2f4f4"/>
     </linearGradient>
     <linearGradient id="dusk" gradientUnits="userSpaceOnUse" x2="0" y1="-120" y2={horizon}>
-      <stop stop-color="#8b7cc4"/><stop offset="1" stop-color="#ffc785"/>
+      <stop stop-color="#b9a8e0"/><stop offset="1" stop-color="#ffc785"/>
     </linearGradient>
     <linearGradient id="grass" gradientUnits="userSpaceOnUse" x2="0" y2="470">
       <stop stop-color="#c5df92"/><stop offset="1" stop-color="#86bd5c"/>

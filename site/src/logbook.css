@@ -1,0 +1,41 @@
+.logbook {
+  display: grid;
+  grid-template-columns: repeat(auto-fill, minmax(min(24rem, 100%), 1fr));
+  gap: 0.9rem;
+  margin: 0;
+  padding: 0;
+  list-style: none;
+}
+
+li {
+  display: grid;
+  grid-template: auto 1fr auto / 1fr 5.5rem;
+  align-items: start;
+  gap: 0.6rem 0.75rem;
+  padding: 0.8rem 1rem 0.5rem;
+  border: 3px solid var(--dark-paper);
+  border-radius: 16px;
+  background: #fffcf3;
+}
+
+header, li > :global(.timeline) { grid-column: 1 / -1; }
+header { display: flex; align-items: center; gap: 0.6rem; }
+header :global(.face) { width: 2.75rem; flex: none; border-width: 2px; }
+.owner { color: var(--faded-ink); }
+
+.outcome {
+  margin-left: auto;
+  padding: 0.1rem 0.7rem;
+  border-radius: 1rem;
+  background: var(--tone);
+  color: #fffcf3;
+  font-size: 0.9rem;
+  font-weight: bold;
+  white-space: nowrap;
+}
+
+h3 { display: grid; margin: 0; font-size: 1.05rem; line-height: 1.3; }
+del { color: var(--faded-ink); font-weight: normal; }
+p { margin: 0.35rem 0 0; font-size: 0.95rem; line-height: 1.35; }
+.remark { color: var(--faded-ink); font-style: italic; }
+.keepsake { display: grid; padding: 0.8rem; border-radius: 14px; background: var(--meadow); }
