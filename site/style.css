@@ -71,6 +71,18 @@ button:focus-visible { outline: 3px solid #2d68c4; outline-offset: 3px; }
 button.primary { background: #b8402a; color: #fffaf0; }
 button.primary:hover { background: #a13522; }
 
+button.quiet {
+  margin-top: 0.5rem;
+  padding: 0;
+  border: 0;
+  background: none;
+  box-shadow: none;
+  color: var(--faded-ink);
+  font-size: 0.9rem;
+  font-weight: normal;
+  text-decoration: underline;
+}
+
 dialog.parchment {
   display: grid;
   gap: 0.9rem;

@@ -1,3 +1,4 @@
+import widgets/dialog
 import ./art/patterns { Patterns }
 import ./controls
 import ./ending { Ending }
@@ -13,5 +14,6 @@ view Page() {
       :road => <Highway/>
       :ending => <Ending/>
     }
+    <dialog.ConfirmDialog/>
   </main>
 }

@@ -7,6 +7,7 @@ import ./errand { Outcome }
 import ./game
 import ./logbook { Logbook }
 import ./recall_bars { RecallBars }
+import ./record { PastJourneys }
 import ./report { errands_that_ended, recalls_of }
 import ./villagers { owner_of }
 import ./words
@@ -38,6 +39,7 @@ pub view Ending() {
     </section>
     <DeadErrands/>
     <Logbook journey={game.journey}/>
+    <PastJourneys fewest={2}/>
   </div>
 }
 

@@ -2,6 +2,8 @@
 import ./errand { Item }
 import ./journey { Journey }
 import ./planner
+import ./record
+import ./report { recalls_of }
 import ./route { Length, Route }
 import ./signposts { Side, Signposts }
 import ./words
@@ -93,7 +95,7 @@ task walk {
   run while @is_walking
 
   var last_ms = await next_frame_ms()
-  loop {
+  while not @journey.is_over() {
     now_ms = await next_frame_ms()
     advance((now_ms - last_ms).clamp(0, longest_frame_ms))
     last_ms = now_ms
@@ -108,5 +110,10 @@ fn next_frame_ms() -> Int {
 fn advance(step_ms: Int) {
   @journey.walk(step_ms)
   @signposts.advance(step_ms)
-  if @journey.is_over() { @screen = :ending }
+  if @journey.is_over() { arrive() }
+}
+
+fn arrive() {
+  record.add_journey(recalls_of(@journey))
+  @screen = :ending
 }

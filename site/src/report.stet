@@ -1,4 +1,5 @@
 // The figures at the journey's end.
+import json { Json }
 import ./cue { Way }
 import ./errand { Errand, Outcome }
 import ./journey { Journey }
@@ -16,12 +17,32 @@ pub data Recalls {
   time: Recall = Recall {},
 }
 
+Recall is Json
+Recalls is Json
+
 pub fn Recalls.by(self, way: Way) -> Recall {
   match way {
     :place => @place
     :creature => @creature
     :time => @time
   }
+}
+
+pub fn Recalls.plus(self, other: Recalls) -> Recalls {
+  claim every way: Way {
+    result.by(way).done == @by(way).done + other.by(way).done
+      and result.by(way).asked == @by(way).asked + other.by(way).asked
+  }
+
+  Recalls {
+    place: @place.plus(other.place),
+    creature: @creature.plus(other.creature),
+    time: @time.plus(other.time),
+  }
+}
+
+fn Recall.plus(self, other: Recall) -> Recall {
+  Recall { done: @done + other.done, asked: @asked + other.asked }
 }
 
 pub fn recalls_of(journey: Journey) -> Recalls {

@@ -4,6 +4,7 @@ import ./art/hero { Hero }
 import ./art/landscape { Landscape, Passing, Roadside }
 import ./field_guide { FieldGuide, Village }
 import ./game
+import ./record { PastJourneys }
 import ./route { Length, Route }
 import ./scene { Creature, Place, Scene, stop_ms }
 import ./words
@@ -26,6 +27,7 @@ pub view Title() {
   </header>
   <div class="sheet">
     <Roads/>
+    <PastJourneys fewest={1}/>
     <section>
       <h2>"Beside the road"</h2>
       <p>"Any place can have any roof, and any creature any coat. Look-alikes don’t count."</p>

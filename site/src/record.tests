@@ -1,0 +1,47 @@
+import test_tabs { BrowserTab, css, open_tab }
+import ./player { pass_stops, set_out, walk_using }
+
+with test_tabs
+
+const two_journeys = `{"journeys":2,"recalls":{"place":{"done":1,"asked":4},"creature":{"done":2,"asked":4},"time":{"done":3,"asked":4}}}`
+
+fn shares(tab: BrowserTab) -> List<Text> { tab.texts(css(".record strong")) }
+
+test "a finished journey is added once, to what another tab has saved meanwhile" {
+  tab = set_out()
+  tab.store(:local, "record", two_journeys, is_heard: false)
+  walk_using(tab, [(8, "Net"), (14, "Apple")])
+  expect shares(tab) == ["2 of 5", "3 of 5", "3 of 5"]
+  tab.reload()
+  expect shares(tab) == ["2 of 5", "3 of 5", "3 of 5"]
+  expect tab.is_visible("Over 3 journeys")
+  expect tab.is_visible("You remember best by creature and by time.")
+  expect tab.attribute(css(".record li:first-child rect"), "width") == "40%"
+}
+
+test "a journey that's given up isn't recorded" {
+  tab = set_out()
+  pass_stops(tab, 2)
+  tab.press("escape")
+  tab.click("Give up and go home")
+  expect tab.stored(:local, "record") is none and tab.count(css(".record")) == 0
+}
+
+test "the record is forgotten only if the player is sure" {
+  tab = open_tab("/")
+  tab.store(:local, "record", two_journeys)
+  tab.click("Forget my journeys")
+  tab.click("Cancel")
+  expect shares(tab) == ["1 of 4", "2 of 4", "3 of 4"]
+  tab.click("Forget my journeys")
+  tab.click("Forget")
+  tab.reload()
+  expect tab.count(css(".record")) == 0
+}
+
+test "a record that makes no sense is ignored" {
+  tab = open_tab("/")
+  tab.store(:local, "record", each("oops", two_journeys.replace(`"done":3`, `"done":9`)))
+  tab.reload()
+  expect tab.count(css(".record")) == 0 and tab.count(css(".roads button")) == 3
+}
