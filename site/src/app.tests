@@ -12,3 +12,8 @@ test "the field guide names every landmark and animal" {
 test "the title screen introduces twelve different villagers" {
   expect Set.of(open_tab("/").texts(css(".village li"))).size == 12
 }
+
+test "the sample signs are given their right answers" {
+  expect open_tab("/").texts(css(".signs p"))
+    == ["Here, go left.", "Here, go right.", "Here, go left."]
+}

@@ -34,7 +34,11 @@ pub view Highway() {
       none => {}
     }
     if @visit is some(visit) {
-      <Visitor visit={visit} on.finish={game.finish_listening()}/>
+      <Visitor
+        visit={visit}
+        is_first={game.journey.stop() == 1}
+        on.finish={game.finish_listening()}
+      />
     }
   </div>
 }

@@ -1,9 +1,10 @@
 .cover {
   position: relative;
-  height: clamp(24rem, 66svh, 40rem);
+  height: clamp(22rem, 56svh, 36rem);
   border-bottom: 3px solid var(--ink);
 }
 
+.cover :global(.world) { transform: translateY(20px); }
 hgroup { position: absolute; inset: 1rem 1rem auto; text-align: center; }
 hgroup p { margin: 0.25rem 0 0; color: var(--ink); font-size: 1.1rem; font-style: italic; }
 
@@ -13,6 +14,8 @@ h1 {
   line-height: 1.05;
   text-shadow: 0 3px 0 #fff9;
 }
+
+text { fill: var(--ink); stroke: none; font-size: 22px; font-style: italic; text-anchor: middle; }
 
 .roads { display: grid; grid-template-columns: repeat(3, 1fr); gap: 1rem; }
 .roads button { flex-direction: column; gap: 0.1rem; padding: 0.8rem; white-space: normal; }

@@ -1,9 +1,11 @@
 // The first screen.
 import router
+import ./art/faces { FaceArt }
 import ./art/hero { Hero }
 import ./art/landscape { Landscape, Passing, Roadside }
 import ./field_guide { FieldGuide, Village }
 import ./game
+import ./how_to { HowTo }
 import ./record { PastJourneys }
 import ./route { Length, Route }
 import ./scene { Creature, Place, Scene, stop_ms }
@@ -18,7 +20,8 @@ pub view Title() {
   <header class="cover">
     <Landscape walked_ms={0} progress={0.1}>
       <Passing part={0.85}><Roadside scene={hen_at_well} is_on_left={false}/></Passing>
-      <g transform="translate(0 570) scale(1.2)"><Hero walked_ms={0}/></g>
+      <Plea/>
+      <g transform="translate(0 555) scale(1.2)"><Hero walked_ms={0}/></g>
     </Landscape>
     <hgroup>
       <h1>"While You’re Out, Hero"</h1>
@@ -27,6 +30,7 @@ pub view Title() {
   </header>
   <div class="sheet">
     <Roads/>
+    <HowTo/>
     <PastJourneys fewest={1}/>
     <section>
       <h2>"Beside the road"</h2>
@@ -39,6 +43,20 @@ pub view Title() {
       <Village/>
     </section>
   </div>
+}
+
+view Plea() {
+  <g class="ink" transform="translate(-215 470)">
+    <ellipse class="shade" cy="88" rx="56" ry="10"/>
+    <path d="M-44 60l-8 26q52 12 104 0l-8-26z" fill="#5d4a6b"/>
+    <FaceArt owner={:net}/>
+    <path
+      d="M-108-180h236q16 0 16 16v72q0 16-16 16h-96l-22 22l-2-22h-116q-16 0-16-16v-72q0-16 16-16z"
+      fill="#fffcf3"
+    />
+    <text x="10" y="-136">"Grab my speckled hen"</text>
+    <text x="10" y="-106">"at the next well, dear?"</text>
+  </g>
 }
 
 view Roads() {

@@ -16,6 +16,7 @@ h2 { margin: 0; font-size: 1.35rem; }
 
 p { margin: 0; }
 .chatter { color: var(--faded-ink); font-style: italic; }
+.hint { color: var(--faded-ink); font-size: 0.9rem; text-align: center; }
 .point { margin-top: 0.5rem; font-size: 1.3rem; font-weight: bold; line-height: 1.3; }
 
 .rebus {

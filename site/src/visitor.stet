@@ -8,7 +8,7 @@ import ./words
 // A request is only told once, so a key that was meant for the road mustn't wave it away.
 const shortest_hearing = 700ms
 
-pub view Visitor(visit: Visit, on.finish) {
+pub view Visitor(visit: Visit, is_first: Bool, on.finish) {
   var can_leave = false
 
   task listen {
@@ -43,6 +43,9 @@ pub view Visitor(visit: Visit, on.finish) {
       <p class="point">{speech.point}</p>
     </div>
     <Rebus visit={visit}/>
+    if is_first {
+      <p class="hint">"Nobody will remind you. When the moment comes, open your satchel."</p>
+    }
     <button class="primary" autofocus aria-disabled={not @can_leave} on.click={leave()}>
       if visit.news == :canceled { "I’ll forget it" } else { "I’ll remember" }
     </button>

@@ -1,0 +1,16 @@
+.how-to {
+  display: grid;
+  grid-template-columns: repeat(auto-fit, minmax(17rem, 1fr));
+  gap: 1rem 1.25rem;
+  margin: 0;
+  padding: 0;
+  list-style: none;
+}
+
+li { display: grid; grid-template: auto 1fr / 4rem 1fr; gap: 0 0.75rem; }
+.signs li { grid-template-columns: 7.5rem 1fr; }
+.picture { grid-row: span 2; }
+.picture :global(svg) { display: block; }
+.signs .picture svg { border-radius: 14px; background: var(--meadow); }
+h3 { margin: 0; font-size: 1.1rem; }
+li p { margin: 0.15rem 0 0; font-size: 0.95rem; line-height: 1.4; }
