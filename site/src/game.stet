@@ -6,6 +6,7 @@ import ./record
 import ./report { recalls_of }
 import ./route { Length, Route }
 import ./signposts { Side, Signposts }
+import ./sound
 import ./words
 
 // A hidden or struggling tab gets few frames. The road waits for it, and doesn't leap ahead.
@@ -56,7 +57,9 @@ pub fn go_home() { @screen = :title }
 pub fn finish_listening() { @journey.finish_listening() }
 
 pub fn choose(side: Side) {
-  if @is_walking { _ = @signposts.choose(side) }
+  if not @is_walking { return }
+  mark = @signposts.choose(side) else return
+  if mark == :correct { sound.correct(@signposts.streak) } else { sound.wrong() }
 }
 
 // The watch stays in a pocket, so looking at it is one more thing to remember.
@@ -81,6 +84,7 @@ pub fn use_item(item: Item) {
   }
 
   @last_deed = Deed { item, narration, at_ms: @journey.elapsed_ms }
+  sound.deed()
   walk_on()
 }
 
@@ -110,10 +114,12 @@ fn next_frame_ms() -> Int {
 fn advance(step_ms: Int) {
   @journey.walk(step_ms)
   @signposts.advance(step_ms)
+  if @journey.visit is not none { sound.greeting() }
   if @journey.is_over() { arrive() }
 }
 
 fn arrive() {
   record.add_journey(recalls_of(@journey))
+  sound.fanfare()
   @screen = :ending
 }

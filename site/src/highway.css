@@ -40,7 +40,7 @@ dt { color: var(--ink); font-size: 0.8rem; }
 dd { margin: 0; font-size: 1.5rem; font-weight: bold; line-height: 1.1; }
 
 .corner { position: absolute; top: 0.75rem; right: 0.75rem; display: flex; gap: 0.5rem; }
-.corner button { width: 2.9rem; padding: 0; }
+.corner :global(button) { width: 2.9rem; padding: 0; }
 
 .watch {
   grid-area: 1 / 1;

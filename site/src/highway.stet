@@ -11,6 +11,7 @@ import ./pause { Pause }
 import ./satchel { Satchel }
 import ./scene { stop_ms }
 import ./signposts { Mark, Sign }
+import ./sound { MuteButton }
 import ./visitor { Visitor }
 import ./words
 
@@ -22,6 +23,7 @@ pub view Highway() {
     <Tally/>
     if game.is_watch_out { <Watch/> }
     <div class="corner">
+      <MuteButton/>
       <button aria-label="Pause" on.click={game.stop_for(:pause)}>
         <Icon name={icons.pause}/>
       </button>
