@@ -102,10 +102,3 @@ test "a journey that's given up leaves nothing behind for the next" {
   tab.click("Satchel")
   expect tab.is_enabled("Net")
 }
-
-test "the sound stays off on the next visit" {
-  tab = set_out()
-  expect tab.attribute("Mute", "aria-pressed") == "false"
-  tab.click("Mute")
-  expect set_out().attribute("Mute", "aria-pressed") == "true"
-}

@@ -10,6 +10,9 @@ import test_tabs { BrowserTab, css, open_tab, wait }
 //   horn    12         changed at 17      21 and 22, and the old one at 26 and 27
 pub fn set_out(code: Str = "stroll-9") -> BrowserTab {
   tab = open_tab("/?road={code}")
+
+  // Sound needs Chromium, where a whole journey takes a minute. sound.tests turns it on.
+  tab.store(:local, "muted", "true")
   tab.set_frame_rate(4)
   tab.click(css(".roads .shared"))
   tab
