@@ -1,6 +1,6 @@
 import test_tabs { css, open_tab, wait }
 import ./planner
-import ./player { has_visitor, hear_out, is_on_road, next_stop, pass_stops, roadside, set_out }
+import ./player { has_visitor, hear_out, is_on_road, next_stop, roadside, set_out }
 import ./route { Route }
 
 with test_tabs
@@ -58,4 +58,15 @@ test "each road's button starts a journey" {
 test "a damaged link offers only the usual roads" {
   expect open_tab("/?road=trek-12").count(css(".roads button")) == 4
   expect open_tab("/?road=trek-0").count(css(".roads button")) == 3
+}
+
+test "nothing but the landscape changes when a chance comes" {
+  tab = set_out()
+  var surroundings = Set<List<Text>>()
+  for _ in 0..15 {
+    surroundings.add(tab.texts(css(".highway > :not(.landscape)")))
+    _ = next_stop(tab)
+  }
+
+  expect surroundings.size == 1
 }

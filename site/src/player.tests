@@ -39,7 +39,7 @@ pub fn next_stop(tab: BrowserTab) -> Text? {
   while is_on_road(tab) {
     if has_visitor(tab) { return hear_out(tab) }
     if roadside(tab) != here { break }
-    wait(250ms)
+    wait(500ms)
   }
 
   none
@@ -50,7 +50,9 @@ pub fn pass_stops(tab: BrowserTab, count: Int) {
 }
 
 pub fn walk_to_the_end(tab: BrowserTab) {
-  while is_on_road(tab) { _ = next_stop(tab) }
+  while is_on_road(tab) {
+    if has_visitor(tab) { _ = hear_out(tab) } else { wait(3s) }
+  }
 }
 
 // Works out which key the sign calls for, from its words.

@@ -1,0 +1,61 @@
+// Whole games, played by a hero with a perfect memory who goes only by the words on the page.
+import test_tabs { BrowserTab, css }
+import ./player { is_on_road, next_stop, roadside }
+
+with test_tabs
+
+// Keeps the latest request about each item, by the item's label.
+fn take_note(edit notes: Map<Text, Text>, request: Str) {
+  item = Item.all.first_where(item => request.contains(item.name)) else panic("no item is named")
+  if request.starts_with("Never mind") {
+    _ = notes.swap_remove(item.label)
+  } else {
+    notes[item.label] = request
+  }
+}
+
+fn is_due(request: Str, scene: Str, time: Str) -> Bool {
+  (creature, some(place)) = scene[2..].cut_text(" at a ") else panic("the scene has no place")
+  (_, some(landmark)) = place.cut(' ') else panic("the place has no roof")
+
+  // "The next well" is taken at its word, whatever creature is there.
+  request.ends_with("the next {landmark}.")
+    or request.ends_with("the {place}.")
+    or request.ends_with("the {creature}.")
+    or request.ends_with("at {time}.")
+}
+
+fn play_perfectly(tab: BrowserTab) {
+  var notes = Map<Text, Text>()
+  while is_on_road(tab) {
+    tab.press("up")
+    (scene, time) = (roadside(tab), tab.texts(css(".watch"))[0])
+    due = notes.keys().filter(label => is_due(notes[label], scene, time))
+    expect due.size <= 1
+    for label in due {
+      player.use_item(tab, label)
+      _ = notes.swap_remove(label)
+    }
+
+    if next_stop(tab) is some(request) { take_note(edit notes, request) }
+  }
+
+  expect notes.is_empty()
+}
+
+test "doing just what the villagers say gets every errand right" {
+  set_time_limit(120s)
+  (code, done, dropped) =
+    each(("stroll-9", "3", "1"), ("trek-500", "6", "2"), ("quest-999", "9", "3"))
+  tab = player.set_out(code)
+  play_perfectly(tab)
+  expect tab.texts(css("h1")) == ["You remembered every errand"]
+  expect tab.texts(css(".outcomes dd")) == [done, "0", "0", dropped, "0"]
+}
+
+test "random clicks and keys never break the page" {
+  set_time_limit(120s)
+  tab = player.set_out("trek-1")
+  for _ in 0..3 { _ = next_stop(tab) }
+  tab.run_random_steps(80)
+}
