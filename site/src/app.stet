@@ -1,3 +1,4 @@
+import site
 import widgets/dialog
 import ./art/patterns { Patterns }
 import ./controls
@@ -5,6 +6,9 @@ import ./ending { Ending }
 import ./game
 import ./highway { Highway }
 import ./title { Title }
+
+// The page works in any folder of its host.
+const config = site.Config { base: "./" }
 
 view Page() {
   <main class="light" on.keydown={controls.press(event)}>

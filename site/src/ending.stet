@@ -9,6 +9,7 @@ import ./logbook { Logbook }
 import ./recall_bars { RecallBars }
 import ./record { PastJourneys }
 import ./report { errands_that_ended, recalls_of }
+import ./share { Share }
 import ./villagers { owner_of }
 import ./words
 
@@ -39,6 +40,7 @@ pub view Ending() {
     </section>
     <DeadErrands/>
     <Logbook journey={game.journey}/>
+    <Share route={game.route}/>
     <PastJourneys fewest={2}/>
   </div>
 }

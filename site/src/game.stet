@@ -4,7 +4,7 @@ import ./journey { Journey }
 import ./planner
 import ./record
 import ./report { recalls_of }
-import ./route { Length, Route }
+import ./route { Length, Route, road_count }
 import ./signposts { Side, Signposts }
 import ./sound
 import ./words
@@ -48,8 +48,10 @@ pub fn set_out(chosen: Route) {
   @screen = :road
 }
 
+// Any road may come up, apart from the last one that was walked.
 pub fn set_out_on_new_road(length: Length) {
-  set_out(Route { length, number: 1 + Random.below(999) })
+  skipped = Random.below(road_count - 1)
+  set_out(Route { length, number: (@route.number + skipped) % road_count + 1 })
 }
 
 pub fn go_home() { @screen = :title }

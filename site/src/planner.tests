@@ -1,10 +1,10 @@
-import ./route { RoadNumber }
+import ./route { road_count }
 
 // The page offers no other roads than these, so `plan` never gives up on a player.
 test "every route leads to a road" {
   set_time_limit(120s)
   length = each(Length.stroll, Length.trek, Length.quest)
-  for number in 1..=999 {
+  for number in 1..=road_count {
     road = plan(Route { length, number })
     expect road.scenes.size == length.stops and road.errands.size == length.errand_count()
   }
@@ -12,7 +12,7 @@ test "every route leads to a road" {
 
 test "a route always leads to the same road" (route: Route) {
   expect plan(route) == plan(route)
-  expect plan(route) != plan(Route { ..route, number: route.number % 999 + 1 })
+  expect plan(route) != plan(Route { ..route, number: route.number % road_count + 1 })
 }
 
 test "each way of remembering gets as many live errands as the others" (route: Route) {

@@ -1,6 +1,8 @@
 // Which road to walk. A route always leads to the same road, so a link can share one.
 
-pub type RoadNumber = Int where 1 <= it <= 999
+pub const road_count = 999
+
+pub type RoadNumber = Int where 1 <= it <= road_count
 
 // Every way of remembering gets the same number of errands to run, so the three can be compared.
 pub table Length | title: Str     | stops: Int | each_way: Int | canceled: Int | changed: Int {
