@@ -85,6 +85,7 @@ button.quiet {
 
 dialog.parchment {
   display: grid;
+  grid-template-columns: minmax(0, 1fr);
   gap: 0.9rem;
   max-width: none;
   padding: 1.1rem 1.25rem 1.4rem;
@@ -97,6 +98,10 @@ dialog.parchment {
 dialog.pause { width: min(24rem, 100vw - 1.5rem); }
 dialog.parchment > * { margin: 0; }
 dialog.parchment::backdrop { background: #3a2a2233; backdrop-filter: none; }
+
+@media (max-height: 640px) {
+  dialog.parchment { gap: 0.5rem; max-height: calc(100dvh - 0.5rem); padding: 0.6rem 0.8rem 0.9rem; }
+}
 
 kbd.shortcut kbd, kbd:not(.shortcut) {
   padding: 0.05em 0.4em;

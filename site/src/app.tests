@@ -1,4 +1,5 @@
-import test_tabs { css, open_tab }
+import test_tabs { BrowserTab, css, open_tab, wait }
+import ./player { has_visitor, hear_out, set_out }
 
 with test_tabs
 
@@ -16,4 +17,40 @@ test "the title screen introduces twelve different villagers" {
 test "the sample signs are given their right answers" {
   expect open_tab("/").texts(css(".signs p"))
     == ["Here, go left.", "Here, go right.", "Here, go left."]
+}
+
+fn is_in_window(tab: BrowserTab, target: Str, width: Int, height: Int) -> Bool {
+  tab.bounding_boxes(target).all(
+    box => box.x >= 0.0
+      and box.x + box.width <= F64(width)
+      and box.y >= 0.0
+      and box.y + box.height <= F64(height)
+  )
+}
+
+test "everything that's needed on the road fits a small phone, either way up" {
+  set_time_limit(120s)
+  (width, height) = each((340, 600), (700, 340))
+  tab = set_out()
+  tab.resize(width, height)
+  expect is_in_window(tab, css(".highway button, .signpost"), width, height)
+  wait(4s)
+  expect is_in_window(tab, css(".visitor .point, .visitor button"), width, height)
+  _ = hear_out(tab)
+  tab.click("Satchel")
+  expect is_in_window(tab, css(".satchel button"), width, height)
+  tab.reload()
+  expect not tab.overflows_horizontally(css("html"))
+}
+
+// A browser closes a dialog by itself if Escape is pressed often enough.
+test "hammering Escape in a real browser leaves the villager on show" {
+  set_time_limit(120s)
+  tab = set_out()
+  wait(3300ms)
+  for _ in 0..4 { tab.press("escape") }
+  expect tab.bounding_box(css(".visitor")).height > 0.0
+  _ = hear_out(tab)
+  tab.press("escape")
+  expect not has_visitor(tab) and tab.is_visible("A short rest")
 }

@@ -19,6 +19,6 @@ button :global(svg) { width: 2rem; height: 2rem; flex: none; }
 /* On a phone, each thumb gets a large button of its own. */
 @media (max-width: 640px) {
   .controls { gap: 0.5rem; }
-  button { flex: 1; flex-direction: column; gap: 0; min-height: 5rem; font-size: 0.85rem; }
+  button { flex: 1; flex-direction: column; gap: 0; min-height: 5rem; font-size: min(0.85rem, 3.5vw); }
   .turn { flex: 1.35; }
 }

@@ -95,3 +95,14 @@ dd { margin: 0; font-size: 1.5rem; font-weight: bold; line-height: 1.1; }
   .watch { margin-top: 4.75rem; }
   .foreground { transform: translateY(170px) scale(1.2); }
 }
+
+.highway :global(.sails) { animation: turn 9s linear infinite; }
+
+@keyframes turn { to { rotate: 360deg; } }
+
+@media (prefers-reduced-motion: reduce) {
+  .highway :global(.verge), .flourish { display: none; }
+  .highway :global(.bobbing) { transform: none; }
+  .highway :global(.sails), .signpost, .watch { animation: none; }
+  .sorted, .gone { opacity: 0.3; }
+}

@@ -1,7 +1,7 @@
 .satchel { width: min(31rem, 100vw - 1rem); }
 
 header { display: flex; flex-wrap: nowrap; justify-content: start; align-items: center; gap: 0.9rem; }
-header :global(svg) { width: 7rem; flex: none; }
+header :global(svg) { width: min(7rem, 25vw); flex: none; }
 h2, p { margin: 0; }
 h2 { font-size: 1.3rem; }
 .here { color: var(--faded-ink); line-height: 1.3; }
@@ -17,14 +17,14 @@ h2 { font-size: 1.3rem; }
   background: #a9743f;
 }
 
-.items button { flex-direction: column; gap: 0; padding: 0.3rem 0; font-size: 0.8rem; }
+.items button { flex-direction: column; gap: 0; padding: 0.3rem 0; font-size: min(0.8rem, 3.3vw); }
 .items button:disabled { opacity: 0.35; box-shadow: none; cursor: default; }
 .items :global(svg) { width: 3.1rem; height: 3.1rem; }
 .items u { color: #b8402a; }
 
 @media (max-height: 560px) {
   .satchel { width: min(42rem, 100vw - 1rem); }
-  header :global(svg) { width: 4rem; }
+  header :global(svg) { width: 3.5rem; }
   .items { grid-template-columns: repeat(auto-fit, minmax(max(4rem, 14%), 1fr)); }
   .items :global(svg) { width: 2rem; height: 2rem; }
 }

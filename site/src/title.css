@@ -15,7 +15,7 @@ h1 {
   text-shadow: 0 3px 0 #fff9;
 }
 
-text { fill: var(--ink); stroke: none; font-size: 22px; font-style: italic; text-anchor: middle; }
+text { fill: var(--ink); stroke: none; font-size: 21px; font-style: italic; text-anchor: middle; }
 
 .roads { display: grid; grid-template-columns: repeat(3, 1fr); gap: 1rem; }
 .roads button { flex-direction: column; gap: 0.1rem; padding: 0.8rem; white-space: normal; }

@@ -1,8 +1,8 @@
 .visitor { width: min(30rem, 100vw - 1.5rem); }
 
 header { display: flex; flex-wrap: nowrap; justify-content: start; align-items: center; gap: 0.9rem; }
-header :global(.face) { width: 5.5rem; flex: none; }
-h2 { margin: 0; font-size: 1.35rem; }
+header :global(.face) { width: min(5.5rem, 18vw); flex: none; }
+h2 { margin: 0; font-size: min(1.35rem, 5vw); }
 
 .stamp {
   margin-left: auto;
@@ -30,9 +30,9 @@ p { margin: 0; }
   font-size: 1.75rem;
 }
 
-.rebus :global(svg) { display: block; width: clamp(3.5rem, 15svh, 6.5rem); min-width: 0; }
+.rebus :global(svg) { display: block; width: min(6.5rem, 17svh, 19vw); }
 .item { position: relative; }
-.item :global(svg) { width: clamp(3rem, 11svh, 4.5rem); }
+.item :global(svg) { width: min(4.5rem, 14svh, 15vw); }
 
 .crossed::after {
   content: "";
@@ -46,5 +46,7 @@ p { margin: 0; }
 
 @media (max-height: 480px) {
   .visitor { width: min(42rem, 100vw - 1.5rem); }
-  header :global(.face) { width: 3rem; }
+  header :global(.face) { width: 2.75rem; }
+  .point { margin-top: 0; font-size: 1.1rem; }
+  .rebus { padding: 0.1rem; }
 }

@@ -4,7 +4,7 @@ pub view Hero(walked_ms: Int) {
 
   <g class="ink" aria-hidden="true">
     <ellipse class="shade" rx="36" ry="8"/>
-    <g class="moving" transform="translate(0 {-4.0 * stride.abs()}) rotate({2.0 * stride})">
+    <g class="bobbing" transform="translate(0 {-4.0 * stride.abs()}) rotate({2.0 * stride})">
       <rect x="-19" y={-34.0 + 7.0 * stride} width="16" height="30" rx="7" fill="#6b4429"/>
       <rect x="3" y={-34.0 - 7.0 * stride} width="16" height="30" rx="7" fill="#6b4429"/>
       <path d="M20-70l18-30M27-94l14 8" stroke-width="6"/>

@@ -21,7 +21,7 @@ pub view Landscape(walked_ms: Int, progress: F64, children: view()) {
         <Hills/>
         <g transform="translate(0 {horizon + 2.0}) scale({0.4 + 0.6 * progress})"><Castle/></g>
         <Ground/>
-        <Verge walked_ms={walked_ms}/>
+        <g class="verge"><Verge walked_ms={walked_ms}/></g>
       </g>
       children()
     </g>
