@@ -80,3 +80,9 @@ pub proof fn exactly_one_category(journey: Journey) {
       + errands_that_ended(journey, :rightly_dropped).size
       + errands_that_ended(journey, :wrongly_done).size
 }
+
+// The scene that's on show when an item is used is the one that the errand is judged by.
+pub proof fn judged_by_what_shows(journey: Journey, errand: Errand) {
+  require journey.used_at_ms.get(errand.item) == journey.elapsed_ms
+  claim journey.outcome(errand) == errand.outcome_if_run(journey.stop(), journey.scene())
+}
