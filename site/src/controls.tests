@@ -6,6 +6,16 @@ with test_tabs
 // The signs that have been sorted, and the streak.
 fn tally(tab: BrowserTab) -> List<Text> { tab.texts(css(".tally dd")) }
 
+// The boards point left and then right, in the order of the sign's name.
+fn expect_boards_to_match_name(tab: BrowserTab) {
+  name = tab.attribute(css(".signpost [role=img]"), "aria-label") else ""
+  match tab.texts(css(".signpost text")) {
+    [left, right] => expect name == "Left {left}les, right {right}les"
+    [word] => expect name.ends_with("says {word.lower_ascii()}")
+    else => panic("a sign has one board or two")
+  }
+}
+
 test "signs are sorted by key or by button, and a wrong turn ends the streak" {
   tab = set_out()
   tab.press(answer_to_sign(tab))
@@ -23,6 +33,7 @@ test "a player who reads every kind of sign is never wrong" {
   for _ in 0..25 {
     if has_visitor(tab) { _ = hear_out(tab) }
     while tab.count(css(".signpost.sorted")) == 1 { wait(250ms) }
+    expect_boards_to_match_name(tab)
     captions.add(tab.texts(css(".caption text"))[0])
     tab.press(answer_to_sign(tab))
     wait(750ms)

@@ -30,6 +30,7 @@ test "a muddled hero sees their best way, and the dead errands that they did" {
   expect tab.attribute(css(".this-journey .best rect"), "width") == "100%"
   expect tab.texts(css(".dead strong"))
     == ["Leave the coin at the red-roofed cottage", "Blow the horn in 45 seconds, at 1:21"]
+  expect tab.texts(css(".dead li p"))[0] == "Reeve Tallow: “That was my lucky one, too.”"
 }
 
 test "the end counts signs, looks at the watch and strays" {
@@ -49,6 +50,7 @@ test "the end counts signs, looks at the watch and strays" {
 
 test "keys that are still being pressed don't leave the report, but its buttons do" {
   tab = set_out()
+  tab.press("up")
   walk_to_the_end(tab)
   for key in ["left", "space", "enter", "escape"] { tab.press(key) }
   expect outcomes(tab) == ["0", "3", "0", "1", "0"]
@@ -57,6 +59,7 @@ test "keys that are still being pressed don't leave the report, but its buttons 
   walk_to_the_end(tab)
   expect tab.has_text(css("hgroup"), "Market Lane")
     and not tab.texts(css("hgroup p"))[0].ends_with("no. 9")
+  expect tab.has_text(css(".figures"), "took 0 looks")
   tab.click("Back to the village")
   expect tab.is_visible("While You’re Out, Hero")
 }

@@ -70,3 +70,22 @@ test "nothing but the landscape changes when a chance comes" {
 
   expect surroundings.size == 1
 }
+
+test "a villager's pictures show the coat and the roof that they speak of" {
+  set_time_limit(120s)
+  tab = set_out("quest-999")
+  details = [
+    (".coat-speckled", "speckled"), (".coat-black", "black"), (".coat-white", "white"),
+    (".roof-red", "red-roofed"), (".roof-striped", "stripe-roofed"),
+    (".roof-straw", "straw-roofed"),
+  ]
+  while is_on_road(tab) {
+    if has_visitor(tab) {
+      drawn = details.map(((class, _)) => tab.count(css(".rebus {class}")) == 1)
+      request = hear_out(tab)
+      expect drawn == details.map(((_, word)) => request.contains(word))
+    }
+
+    wait(3s)
+  }
+}

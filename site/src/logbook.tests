@@ -29,6 +29,12 @@ test "the log tells what became of each errand, and draws when" {
     "It was changed at 0:51. You did it at 1:18, by the old request.",
   ]
 
+  expect tab.texts(css(".logbook .remark"))
+    == ["“Core and all, I hope.”", "“That’s the very thing I told you to forget!”"]
+  expect drawn(tab, 1, ".snapshot", "aria-label") == "a black goat at a red-roofed barn"
+
+  // The black goat is first seen at the wrong landmark from 0:06 to 0:09.
+  expect drawn(tab, 1, "svg:has(> .decoy)") == "8.3%"
   expect drawn(tab, 1, ".carried", "x1") == "3.3%" and drawn(tab, 1, ".carried", "x2") == "26.7%"
   expect drawn(tab, 1, ".chance") == "26.7%" and drawn(tab, 1, ".used") == "30.0%"
   expect drawn(tab, 2, ".dead-chance") == "36.7%" and drawn(tab, 2, "svg:has(> .twist)") == "30.0%"

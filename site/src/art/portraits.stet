@@ -19,7 +19,7 @@ pub view CreaturePortrait(creature: Creature) {
 }
 
 pub view ScenePortrait(scene: Scene) {
-  <svg class="snapshot" viewBox="-185 -262 320 320" aria-hidden="true">
+  <svg class="snapshot" viewBox="-185 -262 320 320" role="img" aria-label={scene.words()}>
     <PlaceArt place={scene.place}/>
     <g transform="translate(-100 42)"><CreatureArt creature={scene.creature}/></g>
   </svg>
