@@ -73,7 +73,9 @@ test "nothing but the landscape changes when a chance comes" {
 
 test "a villager's pictures show the coat and the roof that they speak of" {
   set_time_limit(120s)
-  tab = set_out("quest-999")
+
+  // On no. 5, the changed errands get a different coat and a different roof.
+  tab = set_out(each("quest-5", "quest-999"))
   details = [
     (".coat-speckled", "speckled"), (".coat-black", "black"), (".coat-white", "white"),
     (".roof-red", "red-roofed"), (".roof-striped", "stripe-roofed"),
