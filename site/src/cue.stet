@@ -44,10 +44,20 @@ pub fn Cue.matches(self, scene: Scene) -> Bool {
   }
 }
 
+// Whether the scene has what would catch the eye of someone who's looking out for this cue.
+spec fn has_subject(cue: Cue, scene: Scene) -> Bool {
+  match cue {
+    :place(asked) => asked.landmark == scene.place.landmark
+    :creature(asked) => asked.animal == scene.creature.animal
+    :meeting(asked, _) => asked == scene.creature
+    :delay(_) => false
+  }
+}
+
 // A decoy is the right landmark under the wrong roof, the right animal in the wrong coat, or the
 // right creature at the wrong landmark.
 pub fn Cue.is_decoy(self, scene: Scene) -> Bool {
-  claim if result { wrong_details(self, scene) == 1 }
+  claim result == (has_subject(self, scene) and wrong_details(self, scene) == 1)
 
   (here, met) = (scene.place, scene.creature)
   match self {

@@ -24,7 +24,13 @@ pub data Span { from: Int, to: Int }
 
 pub fn Span.has(self, stop: Int) -> Bool { @from <= stop < @to }
 pub fn Span.overlaps(self, other: Span) -> Bool { @from < other.to and other.from < @to }
-pub fn Span.stops(self) -> List<Int> { List.filled_by(max(0, @to - @from), i => @from + i) }
+
+pub fn Span.stops(self) -> List<Int> {
+  claim every stop in @from..@to { result[stop - @from] == stop }
+  claim every stop: Int { result.has(stop) == (@from <= stop < @to) }
+
+  List.filled_by(max(0, @to - @from), i => @from + i)
+}
 
 // One wording of an errand. It's told just before the stop `told_at`, and `chance` is where the
 // road makes it possible.

@@ -125,8 +125,28 @@ pub fn Road.visit_at(self, stop: Int) -> Visit? {
   none
 }
 
+// Whether the scene is a decoy for the wording that the hero should have in mind at this stop.
+pub spec fn is_tempting(errand: Errand, stop: Int, scene: Scene) -> Bool {
+  first = errand.first
+  match errand.twist {
+    none => first.told_at <= stop < first.chance.from and first.cue.is_decoy(scene)
+    some(:canceled(told_at)) => first.told_at <= stop < told_at and first.cue.is_decoy(scene)
+    some(:changed(second)) => first.told_at <= stop < second.chance.from
+      and if stop < second.told_at { first.cue.is_decoy(scene) } else { second.cue.is_decoy(scene) }
+  }
+}
+
 // The stops with a decoy for the errand, while it was live and its chance was still to come.
 pub fn Road.decoy_stops(self, errand: Errand) -> List<Int> {
+  claim every stop: Int {
+    result.has(stop) == (0 <= stop < @scenes.size and is_tempting(errand, stop, @scenes[stop]))
+  }
+
+  claim every i in 1..result.size { result[i - 1] < result[i] }
+
+  // The last screen never calls a scene a look-alike if the errand could have been done there.
+  claim every stop in result { errand.outcome_if_run(stop, @scenes[stop]) != :done }
+
   until = if errand.twist is some(:canceled(stop)) { stop } else { errand.latest().chance.from }
   Span { from: errand.first.told_at, to: until }.stops()
     .filter(stop => errand.wish_at(stop).cue.is_decoy(@scenes[stop]))

@@ -58,3 +58,11 @@ test "the decoys on the way to a chance are found" {
   road = sample_road()
   expect sample_errands.map(errand => road.decoy_stops(errand)) == [[4], [5], [], []]
 }
+
+test "a changed errand's decoys go by the wording that had been heard by then" {
+  var scenes = sample_scenes()
+  for stop in [3, 7, 12] { scenes[stop] = scene_of(:white, :goat, :straw, :barn) }
+  for stop in [8, 9, 14] { scenes[stop] = scene_of(:black, :cat, :straw, :barn) }
+  road = Road.if_fair(scenes, sample_errands) else panic("the road is unfair")
+  expect road.decoy_stops(changed_apple) == [7, 9]
+}
