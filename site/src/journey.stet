@@ -15,8 +15,26 @@ pub type Journey {
 }
   claim 0 <= @elapsed_ms <= @road.scenes.size * stop_ms
   claim every _, ms in @used_at_ms { 0 <= ms < @road.scenes.size * stop_ms }
+  // A villager talks only at the very start of their own stop.
+  claim if @visit is not none {
+    @elapsed_ms % stop_ms == 0 and @visit == @road.visit_at(@elapsed_ms / stop_ms)
+  }
+  claim every method { @road == old @road and @elapsed_ms >= old @elapsed_ms }
+  // Nobody turns up again within a stop, which would be a reminder.
+  claim every method {
+    if @stop() == old @stop() { @visit is none or @visit == old @visit }
+  }
+  // A try can't be taken back or moved.
+  claim every method {
+    every item, ms in old @used_at_ms { @used_at_ms.get(item) == ms }
+  }
 
-pub fn Journey.new(take road: Road) -> Journey { Journey { road } }
+pub fn Journey.new(take road: Road) -> Journey {
+  claim result.road == road and result.elapsed_ms == 0 and result.is_under_way()
+  claim result.used_at_ms.is_empty() and result.stray_count == 0
+
+  Journey { road }
+}
 
 pub fn Journey.total_ms(self) -> Int { @road.scenes.size * stop_ms }
 pub fn Journey.is_over(self) -> Bool { @elapsed_ms == @total_ms() }
@@ -26,20 +44,23 @@ pub fn Journey.is_under_way(self) -> Bool { @visit is none and not @is_over() }
 
 pub fn Journey.walk(edit self, step_ms: StepMs) {
   claim @road == old @road and identical(@used_at_ms, old @used_at_ms)
+  claim @stray_count == old @stray_count
   claim if not old @is_under_way() { identical(self, old self) }
   claim if @is_under_way() { @elapsed_ms == old @elapsed_ms + step_ms }
+  claim @elapsed_ms <= old @elapsed_ms + step_ms
 
   // No stop is skipped, and whoever waits at the next one is heard before any of it goes by.
   claim old @stop() <= @stop() <= old @stop() + 1
-  claim if @stop() > old @stop() { @visit == @road.visit_at(@stop()) }
+  claim @visit == if @stop() > old @stop() { @road.visit_at(@stop()) } else { old @visit }
   claim if @stop() > old @stop() and @visit is not none { @elapsed_ms == @stop() * stop_ms }
 
   if not @is_under_way() { return }
   last_stop = @stop()
   @elapsed_ms = min(@elapsed_ms + step_ms, @total_ms())
-  if @stop() == last_stop { return }
-  @visit = @road.visit_at(@stop())
-  if @visit is not none { @elapsed_ms = @stop() * stop_ms }
+  stop = @stop()
+  if stop == last_stop { return }
+  @visit = @road.visit_at(stop)
+  if @visit is not none { @elapsed_ms = stop * stop_ms }
 }
 
 pub fn Journey.finish_listening(edit self) {
@@ -61,7 +82,9 @@ pub fn Journey.use_item(edit self, item: Item) -> Reply {
   claim (result == :refused) == (old @is_spent(item) or not old @is_under_way())
   claim if result != :refused { (result == :used) == was_asked }
   claim if result == :used { @used_at_ms.get(item) == @elapsed_ms }
-  claim @road == old @road and @elapsed_ms == old @elapsed_ms
+  claim @road == old @road and @elapsed_ms == old @elapsed_ms and @visit == old @visit
+  claim @stray_count == old @stray_count + if result == :stray { 1 } else { 0 }
+  claim if result == :refused { identical(self, old self) }
 
   // An errand gets one try, and trying it does nothing to any other.
   claim every other: Item {
