@@ -1,52 +1,30 @@
-// The state of the game, and everything that a player can do to it.
+// Keeps the page's one Session, and ties it to the frames, the sound and the record.
 import ./errand { Item }
-import ./journey { Journey }
+import ./journey { StepMs }
 import ./planner
 import ./record
-import ./report { recalls_of }
 import ./route { Length, Route, road_count }
-import ./signposts { Side, Signposts }
+import ./session { Halt, Session }
+import ./signposts { Side }
 import ./sound
-import ./words
 
 // A hidden or struggling tab gets few frames. The road waits for it, and doesn't leap ahead.
 const longest_frame_ms = 250
-const narration_ms = 2500
-const glance_ms = 1500
+const first_route = Route { length: :stroll, number: 1 }
 
-pub type Screen = title | road | ending
+var state = Session(first_route, planner.plan(first_route))
 
-// Why the player has stopped the road.
-pub type Halt = satchel | pause
+pub live screen = @state.screen
+pub live route = @state.route
+pub live journey = @state.journey
+pub live signposts = @state.signposts
+pub live halt = @state.halt
+pub live glance_count = @state.glance_count
+pub live is_watch_out = @state.is_watch_out()
+pub live recent_deed = @state.recent_deed()
+live is_walking = @state.is_walking()
 
-// What the hero has just done with an item.
-pub data Deed { item: Item, narration: Text, at_ms: Int }
-
-pub var screen = Screen.title
-pub var route = Route { length: :stroll, number: 1 }
-pub var journey = Journey(planner.plan(@route))
-pub var signposts = Signposts(@route)
-pub var halt: Halt? = none
-var last_deed: Deed? = none
-pub var glance_count = 0
-var glance_ends_ms = 0
-
-pub live is_walking = @screen == :road and @halt is none and @journey.is_under_way()
-pub live is_watch_out = @journey.elapsed_ms < @glance_ends_ms
-
-pub live recent_deed = match @last_deed {
-  some(deed) if @journey.elapsed_ms < deed.at_ms + narration_ms => some(deed)
-  else => none
-}
-
-pub fn set_out(chosen: Route) {
-  @route = chosen
-  @journey = Journey(planner.plan(chosen))
-  @signposts = Signposts(chosen)
-  (@halt, @last_deed) = (none, none)
-  (@glance_count, @glance_ends_ms) = (0, 0)
-  @screen = :road
-}
+pub fn set_out(chosen: Route) { @state.set_out(chosen, planner.plan(chosen)) }
 
 // Any road may come up, apart from the last one that was walked.
 pub fn set_out_on_new_road(length: Length) {
@@ -54,40 +32,19 @@ pub fn set_out_on_new_road(length: Length) {
   set_out(Route { length, number: (@route.number + skipped) % road_count + 1 })
 }
 
-pub fn go_home() { @screen = :title }
-
-pub fn finish_listening() { @journey.finish_listening() }
+pub fn go_home() { @state.go_home() }
+pub fn finish_listening() { @state.finish_listening() }
+pub fn glance_at_watch() { @state.glance_at_watch() }
+pub fn stop_for(reason: Halt) { @state.stop_for(reason) }
+pub fn walk_on() { @state.walk_on() }
 
 pub fn choose(side: Side) {
-  if not @is_walking { return }
-  mark = @signposts.choose(side) else return
+  mark = @state.choose(side) else return
   if mark == :correct { sound.correct(@signposts.streak) } else { sound.wrong() }
 }
 
-// The watch stays in a pocket, so looking at it is one more thing to remember.
-pub fn glance_at_watch() {
-  if not @is_walking { return }
-  if not @is_watch_out { @glance_count += 1 }
-  @glance_ends_ms = @journey.elapsed_ms + glance_ms
-}
-
-pub fn stop_for(reason: Halt) {
-  if @is_walking { @halt = reason }
-}
-
-pub fn walk_on() { @halt = none }
-
-// The hero is told what they did, and has to wait for the castle to hear if it was right.
 pub fn use_item(item: Item) {
-  narration = match @journey.use_item(item) {
-    :used => words.narration(item, @journey.scene())
-    :stray => words.stray(item)
-    :refused => return
-  }
-
-  @last_deed = Deed { item, narration, at_ms: @journey.elapsed_ms }
-  sound.deed()
-  walk_on()
+  if @state.use_item(item) { sound.deed() }
 }
 
 task pause_when_away {
@@ -101,7 +58,7 @@ task walk {
   run while @is_walking
 
   var last_ms = await next_frame_ms()
-  while not @journey.is_over() {
+  while @is_walking {
     now_ms = await next_frame_ms()
     advance((now_ms - last_ms).clamp(0, longest_frame_ms))
     last_ms = now_ms
@@ -113,15 +70,13 @@ fn next_frame_ms() -> Int {
   (await Window.next_frame()).round().to_int() else panic("a frame has no time")
 }
 
-fn advance(step_ms: Int) {
-  @journey.walk(step_ms)
-  @signposts.advance(step_ms)
-  if @journey.visit is not none { sound.greeting() }
-  if @journey.is_over() { arrive() }
-}
-
-fn arrive() {
-  record.add_journey(recalls_of(@journey))
-  sound.fanfare()
-  @screen = :ending
+fn advance(step_ms: StepMs) {
+  match @state.advance(step_ms) {
+    none => {}
+    some(:villager) => sound.greeting()
+    some(:castle(recalls)) => {
+      record.add_journey(recalls)
+      sound.fanfare()
+    }
+  }
 }
