@@ -52,6 +52,12 @@ These are proved, for calls that return. Most are stated in site/src/promises.st
   canceled errand, praised for running one, or marked "wrongly done" before hearing the news.
 - **A step along the road skips no scene and no villager.** Using an item changes no other errand,
   and a second try changes nothing.
+- **No villager turns up again within a stop,** which would be a reminder.
+- **The road, the watch and the signs stand still** for the satchel, a pause or a villager.
+- **A journey reaches the castle just once,** and one that's given up never does. Nothing else is
+  added to the totals. That the page then saves it, and only once, is tested.
+- **The stops that are listed as an errand's look-alikes** are just those with a decoy for the wording
+  in force, before its chance. The errand couldn't have been done at any of them.
 - **The comparison counts** just the live errands of each way, and picks the ways with the best share.
 
 The first three hold because every road is checked when it's made, by a check that's proved to accept
@@ -73,7 +79,7 @@ It's all in site/src.
 
 | Part | Files |
 |-|-|
-| Rules | scene, cue, errand, road, journey, signposts, report and promises |
+| Rules | scene, cue, errand, road, journey, signposts, session, report and promises |
 | Making a road | route, planner and scenery |
 | Sentences | villagers, words and epilogue |
 | State | game, record and sound |

@@ -5,7 +5,17 @@ import ./controls
 import ./ending { Ending }
 import ./game
 import ./highway { Highway }
+import ./record
+import ./session { Session }
 import ./title { Title }
+
+// Only the step that reaches the castle adds to the totals, and it adds that journey's figures.
+claim before record.add_journey(recalls) {
+  any Session.advance returned some(:castle(reached)) { reached == recalls }
+}
+
+claim never uses record.add_journey except [game.advance]
+claim never uses Session.advance except [game.advance]
 
 // The page works in any folder of its host.
 const config = site.Config { base: "./" }

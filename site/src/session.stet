@@ -4,7 +4,7 @@ import ./journey { Journey, StepMs }
 import ./report { Recalls, recalls_of }
 import ./road { Road }
 import ./route { Route }
-import ./signposts { Mark, Side, Signposts }
+import ./signposts { Mark, Score, Side, Signposts }
 import ./words
 
 const narration_ms = 2500
@@ -31,6 +31,33 @@ pub type Session {
   pub readonly glance_count: Int = 0,
   pub readonly glance_ends_ms: Int = 0,
 }
+  // The last screen has the quest log, so it comes only when the road is over.
+  claim if @screen != :title { (@screen == :ending) == @journey.is_over() }
+  // The satchel or a pause never covers a villager.
+  claim if @halt is not none { @screen == :road and @journey.is_under_way() }
+  // The road, the watch and the signs stand still for the satchel, a pause or a villager.
+  claim every method except [set_out] {
+    if old @halt is not none or old @journey.visit is not none {
+      @journey.elapsed_ms == old @journey.elapsed_ms
+        and @glance_ends_ms == old @glance_ends_ms
+        and identical(@signposts, old @signposts)
+    }
+  }
+  // A journey that's finished or given up is never taken up again, so it can't reach the castle.
+  claim every method except [set_out] {
+    if old @screen != :road {
+      @journey.elapsed_ms == old @journey.elapsed_ms
+        and identical(@journey.used_at_ms, old @journey.used_at_ms)
+        and (@screen == old @screen or @screen == :title)
+    }
+  }
+  // Only the player's choice of an item runs an errand, and only a step brings a villager.
+  claim every method except [set_out, use_item] {
+    identical(@journey.used_at_ms, old @journey.used_at_ms)
+  }
+  claim every method except [advance] {
+    @journey.visit is none or @journey.visit == old @journey.visit
+  }
 
 pub fn Session.new(route: Route, take road: Road) -> Session {
   Session { route, journey: Journey(road), signposts: Signposts(route) }
@@ -48,14 +75,29 @@ pub fn Session.recent_deed(self) -> Deed? {
 }
 
 pub fn Session.set_out(edit self, route: Route, take road: Road) {
+  claim @is_walking() and @route == route and @journey.road == road
+
+  // Nothing is left of the journey before.
+  claim @journey.elapsed_ms == 0 and @journey.used_at_ms.is_empty() and @journey.stray_count == 0
+  claim @signposts.score == Score {} and @last_deed is none
+  claim @glance_count == 0 and not @is_watch_out()
+
   self = Session { ..Session(route, road), screen: :road }
 }
 
-pub fn Session.go_home(edit self) { (@screen, @halt) = (:title, none) }
+pub fn Session.go_home(edit self) {
+  claim @screen == :title
+
+  (@screen, @halt) = (:title, none)
+}
 
 pub fn Session.finish_listening(edit self) { @journey.finish_listening() }
 
 pub fn Session.choose(edit self, side: Side) -> Mark? {
+  claim (result is not none) == (old @is_walking() and old @signposts.mark is none)
+  claim if result is some(mark) { (mark == :correct) == (side == old @signposts.sign.answer()) }
+  claim identical(self, Session { ..old self, signposts: @signposts })
+
   if not @is_walking() { return none }
   @signposts.choose(side)
 }
@@ -68,14 +110,24 @@ pub fn Session.glance_at_watch(edit self) {
 }
 
 pub fn Session.stop_for(edit self, reason: Halt) {
+  claim @halt == if old @is_walking() { some(reason) } else { old @halt }
+  claim identical(self, Session { ..old self, halt: @halt })
+
   if @is_walking() { @halt = reason }
 }
 
-pub fn Session.walk_on(edit self) { @halt = none }
+pub fn Session.walk_on(edit self) {
+  claim identical(self, Session { ..old self, halt: none })
+
+  @halt = none
+}
 
 // The hero is told what they did, and has to wait for the castle to hear if it was right. Returns
 // false if nothing was done.
 pub fn Session.use_item(edit self, item: Item) -> Bool {
+  claim result == (old @halt == :satchel and not old @journey.is_spent(item))
+  claim if result { @is_walking() } else { identical(self, old self) }
+
   if @halt != :satchel { return false }
   narration = match @journey.use_item(item) {
     :used => words.narration(item, @journey.scene())
@@ -89,6 +141,20 @@ pub fn Session.use_item(edit self, item: Item) -> Bool {
 }
 
 pub fn Session.advance(edit self, step_ms: StepMs) -> Encounter? {
+  spec was_walking = old @screen == :road and old @halt is none and old @journey.visit is none
+  claim if not was_walking { result is none and identical(self, old self) }
+  claim if was_walking and result is none {
+    @journey.elapsed_ms == old @journey.elapsed_ms + step_ms
+  }
+
+  claim (result == :villager) == (was_walking and @journey.visit is not none)
+
+  // Just the step that ends the journey reports it, and with that journey's figures.
+  claim (result is some(:castle(_))) == (@journey.is_over() and not old @journey.is_over())
+  claim if result is some(:castle(recalls)) {
+    @screen == :ending and recalls == recalls_of(@journey)
+  }
+
   if not @is_walking() { return none }
   @journey.walk(step_ms)
   @signposts.advance(step_ms)
