@@ -66,10 +66,15 @@ plans all 2,997 roads that the page offers.
 
 These are only tested:
 
-- That the planner puts a decoy before each place or creature, and gives each way as many errands.
+- That the planner puts a decoy before each place or creature, and gives each way as many live errands,
+  on all 2,997 roads.
 - That the villagers' words and the scenes' names agree with the rules. A test plays whole games
-  from nothing but the page's words, and gets every errand right. The drawings were checked by eye.
-- That the page shows no log and no hint of a chance.
+  from nothing but the page's words, and gets every errand right.
+- That each animal and landmark is drawn as itself, in every scene and request. A test knows each by
+  one feature. Those features, the colors of coats and roofs, and the items were checked by eye.
+- That the page shows no log and no hint of a chance. Two roads with the same scenes and different
+  errands must have the same text and notes at each frame, and the same drawings and attributes in
+  the middle of a stop. That covers a list of attributes, and not the value of an inline style.
 - The keys, the buttons, the frame clock, the signs' right answers, the saved totals, and all that the
   last screen says and draws.
 
@@ -80,9 +85,9 @@ It's all in site/src.
 | Part | Files |
 |-|-|
 | Rules | scene, cue, errand, road, journey, signposts, session, report and promises |
-| Making a road | route, planner and scenery |
+| Making a road | route, planner, scenery and atlas |
 | Sentences | villagers, words and epilogue |
-| State | game, record and sound |
+| State | game, record, sound and speaker |
 | Screens | title, highway and ending, with their parts, and the drawings in art/ |
 
 The page uses Stet's look, icons, dialogs and shortcuts. It leaves out two parts that might have fit.

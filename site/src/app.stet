@@ -1,12 +1,14 @@
 import site
 import widgets/dialog
 import ./art/patterns { Patterns }
+import ./atlas { Atlas, PlannedAtlas }
 import ./controls
 import ./ending { Ending }
 import ./game
 import ./highway { Highway }
 import ./record
 import ./session { Session }
+import ./speaker { BrowserSpeaker, Speaker }
 import ./title { Title }
 
 // Only the step that reaches the castle adds to the totals, and it adds that journey's figures.
@@ -16,6 +18,9 @@ claim before record.add_journey(recalls) {
 
 claim never uses record.add_journey except [game.advance]
 claim never uses Session.advance except [game.advance]
+
+with Atlas = PlannedAtlas {}
+with Speaker = BrowserSpeaker {}
 
 // The page works in any folder of its host.
 const config = site.Config { base: "./" }

@@ -1,7 +1,7 @@
 // Keeps the page's one Session, and ties it to the frames, the sound and the record.
+import ./atlas
 import ./errand { Item }
 import ./journey { StepMs }
-import ./planner
 import ./record
 import ./route { Length, Route, road_count }
 import ./session { Halt, Session }
@@ -12,7 +12,7 @@ import ./sound
 const longest_frame_ms = 250
 const first_route = Route { length: :stroll, number: 1 }
 
-var state = Session(first_route, planner.plan(first_route))
+var state = Session(first_route, atlas.road_for(first_route))
 
 pub live screen = @state.screen
 pub live route = @state.route
@@ -24,7 +24,7 @@ pub live is_watch_out = @state.is_watch_out()
 pub live recent_deed = @state.recent_deed()
 live is_walking = @state.is_walking()
 
-pub fn set_out(chosen: Route) { @state.set_out(chosen, planner.plan(chosen)) }
+pub fn set_out(chosen: Route) { @state.set_out(chosen, atlas.road_for(chosen)) }
 
 // Any road may come up, apart from the last one that was walked.
 pub fn set_out_on_new_road(length: Length) {
