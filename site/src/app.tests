@@ -1,5 +1,5 @@
 import test_tabs { BrowserTab, css, open_tab, wait }
-import ./player { has_visitor, hear_out, set_out }
+import ./player { has_visitor, hear_out, hold, set_out }
 
 with test_tabs
 
@@ -53,4 +53,15 @@ test "hammering Escape in a real browser leaves the villager on show" {
   _ = hear_out(tab)
   tab.press("escape")
   expect not has_visitor(tab) and tab.is_visible("A short rest")
+}
+
+test "a key that's held down in a real browser doesn't send a villager away" {
+  set_time_limit(120s)
+  key = each("space", "escape")
+  tab = set_out()
+  wait(3300ms)
+  hold(tab, key)
+  expect has_visitor(tab) and tab.bounding_box(css(".visitor")).height > 0.0
+  tab.press(key)
+  expect not has_visitor(tab)
 }

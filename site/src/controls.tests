@@ -1,5 +1,5 @@
 import test_tabs { BrowserTab, css, wait }
-import ./player { answer_to_sign, has_visitor, hear_out, is_on_road, pass_stops, set_out }
+import ./player { answer_to_sign, has_visitor, hear_out, hold, is_on_road, pass_stops, set_out }
 
 with test_tabs
 
@@ -98,6 +98,12 @@ test "a pause stops the watch and the signs" {
   tab.press(answer_to_sign(tab))
   tab.click("Walk on")
   expect read_watch(tab) == ["0:01"] and tally(tab) == ["0", "0"]
+}
+
+test "holding Escape down pauses, and stays paused" {
+  tab = set_out()
+  hold(tab, "escape")
+  expect tab.is_visible("A short rest")
 }
 
 test "a journey that's given up leaves nothing behind for the next" {

@@ -68,6 +68,17 @@ pub fn answer_to_sign(tab: BrowserTab) -> Text {
   if is_left { "left" } else { "right" }
 }
 
+// Keeps a key down for a second.
+pub fn hold(tab: BrowserTab, key: Str) {
+  tab.key_down(key)
+  for _ in 0..4 {
+    wait(250ms)
+    tab.key_repeat(key)
+  }
+
+  tab.key_up(key)
+}
+
 pub fn use_item(tab: BrowserTab, label: Str) {
   tab.click("Satchel")
   tab.click(label)
