@@ -1,0 +1,53 @@
+// Wherever the player is on the road, holding a key does just what tapping it would have done.
+import test_tabs { BrowserTab, css, wait }
+import ./player { hold, set_out }
+
+with test_tabs
+
+type Situation =
+  | walking
+  | on_button(Text)
+  | in_satchel
+  | on_item
+  | paused
+  | villager_arriving
+  | villager_heard
+
+const situations: List<Situation> = [
+  :walking, :on_button("Right"), :on_button("Satchel"), :on_button("Pause"), :in_satchel, :on_item,
+  :paused, :villager_arriving, :villager_heard,
+]
+
+// The scenery is left out, since Space presses a button only when it's let go, a second later.
+fn shown_after(situation: Situation, act: fn(BrowserTab)) -> List<Text> {
+  tab = set_out()
+  match situation {
+    :walking => {}
+    :on_button(label) => tab.focus(label)
+    :in_satchel => tab.click("Satchel")
+    :on_item => {
+      tab.click("Satchel")
+      tab.focus("Net")
+    }
+    :paused => tab.click("Pause")
+    :villager_arriving => wait(3300ms)
+    :villager_heard => wait(5s)
+  }
+
+  act(tab)
+  shown = tab.texts(css("dialog, .tally, .narration"))
+  tab.close()
+  shown
+}
+
+test "a key that's held down counts once" {
+  set_time_limit(120s)
+  situation = each(situations)
+  key = each("space", "enter", "escape", "right", "down")
+  tapped = shown_after(situation, tab => {
+    tab.press(key)
+    wait(1s)
+  })
+
+  expect shown_after(situation, tab => hold(tab, key)) == tapped
+}
