@@ -4,6 +4,7 @@ import widgets/shortcuts { Command }
 import ./art/portraits { ItemPortrait, ScenePortrait }
 import ./errand { Item }
 import ./game
+import ./held_keys { ignore_repeat }
 
 // Each item's key is its first letter.
 const commands = Item.all.map(item => Command { id: item, label: item.label, keys: item.name[..1] })
@@ -12,9 +13,8 @@ pub view Satchel() {
   var listener = shortcuts.Listener()
   live scene = game.journey.scene()
 
-  // The key that opened the satchel may still be down, and mustn't press anything in it.
   fn press(event: KeyEvent) {
-    if event.repeat and event.key != "Tab" { return event.prevent_default() }
+    if event.repeat { return ignore_repeat(event) }
     if @listener.press(event, commands) is some(item) { game.use_item(item) }
   }
 

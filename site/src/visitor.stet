@@ -1,6 +1,7 @@
 // A villager who has stopped the hero. The road waits until they've been heard.
 import widgets/dialog
 import ./art/portraits { CuePortrait, ItemPortrait, VillagerPortrait }
+import ./held_keys { ignore_repeat }
 import ./road { Visit }
 import ./villagers { owner_of }
 import ./words
@@ -20,6 +21,12 @@ pub view Visitor(visit: Visit, is_first: Bool, on.finish) {
     if @can_leave { on.finish() }
   }
 
+  // Space presses a button when it's let go, which may be after the hearing.
+  fn press(event: KeyEvent) {
+    if event.key == " " and not @can_leave { event.prevent_default() }
+    ignore_repeat(event)
+  }
+
   item = visit.errand.item
   speech = words.speech(visit)
 
@@ -28,6 +35,7 @@ pub view Visitor(visit: Visit, is_first: Bool, on.finish) {
     aria-labelledby="speaker"
     aria-describedby="speech"
     on.close={leave()}
+    on.keydown={press(event)}
   >
     <header>
       <VillagerPortrait owner={item}/>
