@@ -1,5 +1,5 @@
 // Where things fall in windows of different sizes. These run in Chromium, on a road of two stops.
-import test_tabs { css }
+import test_tabs { BoundingBox, css }
 import ./atlas { Atlas }
 import ./errand { Errand }
 import ./player { set_out, walk_to_the_end }
@@ -28,4 +28,26 @@ test "on a phone that's held sideways, a tap that was meant for the road doesn't
   tab.pointer_down()
   tab.pointer_up()
   expect tab.count(css(".this-journey")) == 1
+}
+
+// Phones either way up, with and without the browser's bars, and then larger windows.
+const windows = [
+  (320, 460), (320, 568), (340, 600), (375, 550), (390, 844), (568, 280), (568, 320), (640, 360),
+  (667, 375), (700, 340), (844, 390), (932, 430), (640, 480), (600, 800), (1024, 520), (1280, 800),
+]
+
+fn any_overlap(boxes: [BoundingBox], others: [BoundingBox]) -> Bool {
+  boxes.any(box => others.any(other => box.overlaps(other)))
+}
+
+test "in no window does a button that leaves the report come up where one of the road's was" {
+  set_time_limit(120s)
+  (width, height) = each(windows)
+  tab = set_out()
+  tab.resize(width, height)
+  road_buttons = tab.bounding_boxes(css("button"))
+  walk_to_the_end(tab)
+  choices = tab.bounding_boxes(css(".choices button"))
+  expect not any_overlap(choices, road_buttons)
+  expect not any_overlap(choices, tab.bounding_boxes(css("h1")))
 }
