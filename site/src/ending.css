@@ -1,4 +1,10 @@
-.arrival { position: relative; height: 24rem; border-bottom: 3px solid var(--ink); }
+/* It stops short of the window's last 7rem, where the road's buttons were. */
+.arrival {
+  position: relative;
+  height: clamp(11rem, 100svh - 7rem, 24rem);
+  border-bottom: 3px solid var(--ink);
+}
+
 .arrival :global(.world) { transform: translateY(95px); }
 hgroup { position: absolute; inset: 0.75rem 1rem auto; text-align: center; }
 hgroup p { margin: 0; color: var(--ink); font-style: italic; }
