@@ -1,5 +1,5 @@
 // Where things fall in windows of different sizes. These run in Chromium, on a road of two stops.
-import test_tabs { BoundingBox, css }
+import test_tabs { BoundingBox, css, wait }
 import ./atlas { Atlas }
 import ./errand { Errand }
 import ./player { set_out, walk_to_the_end }
@@ -50,4 +50,15 @@ test "in no window does a button that leaves the report come up where one of the
   choices = tab.bounding_boxes(css(".choices button"))
   expect not any_overlap(choices, road_buttons)
   expect not any_overlap(choices, tab.bounding_boxes(css("h1")))
+}
+
+test "on a small phone that's held sideways, the watch doesn't hide a sign's miles" {
+  set_time_limit(120s)
+  tab = set_out()
+  tab.resize(568, 320)
+  tab.set_reduced_motion(true)
+  tab.press("up")
+  wait(500ms)
+  miles = tab.bounding_boxes(css(".signpost text"))
+  expect not any_overlap(tab.bounding_boxes(css(".watch")), miles)
 }
