@@ -2,7 +2,7 @@
 import test_tabs { BoundingBox, css, wait }
 import ./atlas { Atlas }
 import ./errand { Errand }
-import ./player { set_out, walk_to_the_end }
+import ./player { set_out, use_item, walk_to_the_end }
 import ./route { Route }
 import ./samples { scene_of }
 import ./scene { Scene }
@@ -61,4 +61,24 @@ test "on a small phone that's held sideways, the watch doesn't hide a sign's mil
   wait(500ms)
   miles = tab.bounding_boxes(css(".signpost text"))
   expect not any_overlap(tab.bounding_boxes(css(".watch")), miles)
+}
+
+test "in no window does anything cover the sign, the creature or the lower half of the roof" {
+  set_time_limit(120s)
+
+  // This road's first sign is a goblin's, which is the tallest.
+  tab = set_out("trek-6")
+  tab.set_reduced_motion(true)
+  use_item(tab, "Flowers")
+  wait(each(500ms, 2s))
+  tab.press("up")
+  covered = windows.filter(((width, height)) => {
+    tab.resize(width, height)
+    roof = tab.bounding_box(css(".roadside .roof"))
+    eaves = BoundingBox { ..roof, y: roof.y + roof.height / 2.0, height: roof.height / 2.0 }
+    needed = tab.bounding_boxes(css(".signpost, .roadside .coat")) + [eaves]
+    any_overlap(tab.bounding_boxes(css(".highway > :not(.landscape)")), needed)
+  })
+
+  expect covered == []
 }
