@@ -96,6 +96,17 @@ dd { margin: 0; font-size: 1.5rem; font-weight: bold; line-height: 1.1; }
   .foreground { transform: translateY(170px) scale(1.2); }
 }
 
+/* A phone has little sky, and the watch mustn't hang over the sign or a roof. */
+@media (max-width: 360px), (max-height: 440px) {
+  .watch { font-size: 1.4rem; }
+  .watch :global(svg) { width: 2rem; }
+}
+
+@media (max-height: 440px) {
+  .watch { margin-top: 0.5rem; }
+  .narration { margin: 0.2rem; padding-block: 0; }
+}
+
 .highway :global(.sails) { animation: turn 9s linear infinite; }
 
 @keyframes turn { to { rotate: 360deg; } }
