@@ -19,6 +19,11 @@ test "the sample signs are given their right answers" {
     == ["Here, go left.", "Here, go right.", "Here, go left."]
 }
 
+// An errand that's due at 0:24 is mistimed once the watch says 0:27.
+test "the title screen doesn't promise that a hero may be three seconds late" {
+  expect open_tab("/").has_text(css(".how-to"), "less than 3 seconds early or late")
+}
+
 fn is_in_window(tab: BrowserTab, target: Str, width: Int, height: Int) -> Bool {
   tab.bounding_boxes(target).all(
     box => box.x >= 0.0

@@ -47,3 +47,8 @@ test "a dead errand that was done says when it died" {
   expect account_at(changed_apple, 34)
     == "It was changed at 0:27. You did it at 0:34, by the old request."
 }
+
+test "a time that's called too late isn't one of the chance's" {
+  expect account_at(blow_horn, 27)
+    == "You did it at 0:27, too late. Its chance was from 0:21 to 0:26."
+}
