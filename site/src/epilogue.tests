@@ -52,3 +52,16 @@ test "a time that's called too late isn't one of the chance's" {
   expect account_at(blow_horn, 27)
     == "You did it at 0:27, too late. Its chance was from 0:21 to 0:26."
 }
+
+// The times that a sentence names, which sort as text since they're all under ten minutes.
+fn times_in(sentence: Str) -> List<Text> {
+  sentence.words().list().filter(word => word.has(':')).map(word => "{word[..4]}")
+}
+
+test "an errand is done just when the watch shows a time that the log gives for its chance" {
+  errand = each(grab_hen, blow_horn, changed_apple)
+  second = each(0..45)
+  [.., from, to] = times_in(account(sample_journey([]), errand)) else panic("no chance is named")
+  is_done = sample_journey([(errand.item, second)]).outcome(errand) == :done
+  expect is_done == (from <= clock_time(second * 1000) <= to)
+}
