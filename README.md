@@ -30,8 +30,9 @@ journeys are kept in the browser, but a reload ends the journey that you're on.
 
 - **An errand is run by using its item.** The satchel always holds the same twelve things, so it
   isn't a log. Each errand gets one try. An item that nobody has asked about yet is just put back.
-- **A scene lasts three seconds,** and a timed errand may be three seconds early or late. The road
-  and the watch stand still while a villager talks, the satchel is open or the game is paused.
+- **A scene lasts three seconds,** and a timed errand's chance six. One that's due at 0:24 is done
+  while the watch shows 0:21 to 0:26. The road and the watch stand still while a villager talks, the
+  satchel is open or the game is paused.
 - **A changed errand is still one request.** It's done by its new wording, wrongly done by its old
   one, and mistimed anywhere else.
 - **A canceled errand** is wrongly done if it's run at any time after the news, and mistimed if it

@@ -42,8 +42,9 @@ fn twist_words(errand: Errand) -> Text {
   "It was {if errand.is_canceled() { "canceled" } else { "changed" }} at {clock_time(stop * stop_ms)}. "
 }
 
+// The first and the last time that the watch shows during the chance.
 fn chance_words(wish: Wish) -> Text {
-  "from {clock_time(wish.chance.from * stop_ms)} to {clock_time(wish.chance.to * stop_ms)}"
+  "from {clock_time(wish.chance.from * stop_ms)} to {clock_time(wish.chance.to * stop_ms - 1)}"
 }
 
 // What was wrong with the moment, going by what the hero had been told at the time.

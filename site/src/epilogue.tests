@@ -23,19 +23,19 @@ test "the verdict names a winner only if there is one" {
 
 test "an errand that was left alone" {
   idle = sample_journey([])
-  expect account(idle, grab_hen) == "You walked past its chance, from 0:18 to 0:21."
+  expect account(idle, grab_hen) == "You walked past its chance, from 0:18 to 0:20."
   expect account(idle, canceled_letter) == "It was canceled at 0:21. You left it alone."
   expect account(idle, changed_apple)
-    == "It was changed at 0:27. You walked past its chance, from 0:39 to 0:42."
+    == "It was changed at 0:27. You walked past its chance, from 0:39 to 0:41."
 }
 
 test "a mistimed errand says what was wrong with the moment" {
   expect account_at(grab_hen, 13)
     == "You did it at 0:13, fooled by a speckled hen at a red-roofed tower. "
-      + "Its chance was from 0:18 to 0:21."
+      + "Its chance was from 0:18 to 0:20."
   expect account_at(grab_hen, 22).contains("0:22, beside a white pig at a straw-roofed barn.")
   expect account_at(blow_horn, 20)
-    == "You did it at 0:20, too early. Its chance was from 0:21 to 0:27."
+    == "You did it at 0:20, too early. Its chance was from 0:21 to 0:26."
   expect account_at(blow_horn, 27).contains("0:27, too late.")
   expect account_at(canceled_letter, 16)
     == "You did it at 0:16, fooled by a white pig at a straw-roofed mill. It was canceled at 0:21."

@@ -30,7 +30,7 @@ pub view HowTo() {
         <p>
           "Glance at your watch with "
           <kbd>"↑"</kbd>
-          ". It runs only while you walk, and you may be "
+          ". It runs only while you walk, and you have to be less than "
           "{stop_seconds} seconds early or late."
         </p>
       </li>

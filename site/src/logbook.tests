@@ -22,7 +22,7 @@ test "the log tells what became of each errand, and draws when" {
   ]
   accounts = tab.texts(css(".account"))
   expect accounts[0].starts_with("You did it at 0:27, ")
-  expect accounts[0].ends_with("Its chance was from 0:24 to 0:27.")
+  expect accounts[0].ends_with("Its chance was from 0:24 to 0:26.")
   expect accounts[1..] == [
     "It was canceled at 0:27. You left it alone.",
     "You did it at 0:42, right on cue.",

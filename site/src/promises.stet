@@ -39,7 +39,7 @@ pub proof fn decoys_differ(road: Road, errand: Errand, wish: Wish, stop: Int) {
   claim (wrong_details(wish.cue, road.scenes[stop]) >= 1) == not wish.chance.has(stop)
 }
 
-// A timed errand is done just when it's run within three seconds of the time that was asked for.
+// A timed errand is done just when it's run up to three seconds early, or less than three late.
 pub proof fn three_seconds_either_way(journey: Journey, errand: Errand, stops: Int, ms: Int) {
   require journey.road.errands.has(errand) and not errand.is_canceled()
   require errand.latest().cue == :delay(stops) and journey.used_at_ms.get(errand.item) == ms
