@@ -33,6 +33,14 @@ test "a muddled hero sees their best way, and the dead errands that they did" {
   expect tab.texts(css(".dead li p"))[0] == "Reeve Tallow: “That was my lucky one, too.”"
 }
 
+test "a hero who follows a changed request isn't told that they never acted on one" {
+  tab = set_out()
+  walk_using(tab, [(21, "Horn")])
+  expect tab.texts(css(".account"))[3]
+    == "It was changed at 0:51. You did it at 1:03, right on cue."
+  expect tab.texts(css(".dead > p")) == ["None. You never did what you’d been told to forget."]
+}
+
 test "the end counts signs, looks at the watch and strays" {
   tab = set_out()
   tab.press(answer_to_sign(tab))
