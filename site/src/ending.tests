@@ -41,6 +41,23 @@ test "a hero who follows a changed request isn't told that they never acted on o
   expect tab.texts(css(".dead > p")) == ["None. You never did what you’d been told to forget."]
 }
 
+test "the dead errands are just what the hero did after being told to forget it" {
+  set_time_limit(120s)
+
+  // Before the news, just after it, and at each chance, live or dead.
+  (coin_at, horn_at) = each((8, 16), (8, 17), (8, 27), (9, 22), (11, 28))
+  tab = set_out()
+  walk_using(tab, [(coin_at, "Coin"), (horn_at, "Horn")])
+  var expected = List<Text>()
+  if coin_at >= 9 { expected.push("Leave the coin at the red-roofed cottage") }
+  if horn_at is 26 | 27 { expected.push("Blow the horn in 45 seconds, at 1:21") }
+  if expected.is_empty() {
+    expected.push("None. You never did what you’d been told to forget.")
+  }
+
+  expect tab.texts(css(".dead strong, .dead > p")) == expected
+}
+
 test "the end counts signs, looks at the watch and strays" {
   tab = set_out()
   tab.press(answer_to_sign(tab))
