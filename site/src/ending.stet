@@ -76,7 +76,7 @@ view DeadErrands() {
   <section class="dead">
     <h2>"Dead errands that you still did"</h2>
     if @haunting.is_empty() {
-      <p>"None. You never acted on a request after it was canceled or changed."</p>
+      <p>"None. You never did what you’d been told to forget."</p>
     } else {
       <ul>
         for errand in @haunting key errand.item {
