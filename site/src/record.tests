@@ -45,3 +45,18 @@ test "a record that makes no sense is ignored" {
   tab.reload()
   expect tab.count(css(".record")) == 0 and tab.count(css(".roads button")) == 3
 }
+
+test "a record that's too large to add to doesn't keep the hero from the castle" {
+  tab = set_out()
+  tab.store(:local, "record", `{"journeys":9223372036854775807}`)
+  walk_using(tab, [])
+  expect tab.is_visible("It all slipped your mind")
+}
+
+test "a record of fewer than no journeys doesn't hide the next one" {
+  tab = set_out()
+  tab.store(:local, "record", `{"journeys":-5}`)
+  walk_using(tab, [])
+  tab.reload()
+  expect tab.is_visible("Over 1 journey")
+}
