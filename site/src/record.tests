@@ -60,3 +60,18 @@ test "a record of fewer than no journeys doesn't hide the next one" {
   tab.reload()
   expect tab.is_visible("Over 1 journey")
 }
+
+test "whatever count was saved, a journey ends and the totals then show" {
+  set_time_limit(120s)
+  count = each(Int.min_value(), -1, 0, Int.max_value() / 2, Int.max_value())
+  text = match each("journeys", "place", "creature", "time") {
+    "journeys" => `{"journeys":N}`
+    way => `{"recalls":{"WAY":{"done":N,"asked":N}}}`.replace("WAY", way)
+  }
+
+  tab = set_out()
+  tab.store(:local, "record", text.replace("N", "{count}"))
+  walk_using(tab, [])
+  tab.click("Back to the village")
+  expect shares(tab).size == 3
+}
