@@ -2,6 +2,7 @@
 import json { Json }
 import storage
 import widgets/dialog
+import ./cue { Way }
 import ./epilogue
 import ./recall_bars { RecallBars }
 import ./report { Recalls }
@@ -9,7 +10,14 @@ import ./report { Recalls }
 data Record { journeys: Int = 0, recalls: Recalls = Recalls {} }
 Record is Json
 
-live saved = storage.slot("record", Record {})
+live saved = storage.slot("record", Record {}, from_text: read_record)
+
+// A count that no play could reach is damage. Refusing it leaves room to add any journey.
+fn read_record(text: Str) -> Record? {
+  record = try json.try_decode<Record>(text)
+  counts = Way.all.map(way => record.recalls.by(way).asked) + [record.journeys]
+  if counts.all(count => 0 <= count < Int.max_value() / 2) { record } else { none }
+}
 
 pub fn add_journey(recalls: Recalls) {
   @saved.change(record => {
