@@ -3,7 +3,12 @@ import ./game
 import ./held_keys { ignore_repeat }
 
 pub view Pause() {
-  <dialog.Dialog class="parchment pause" aria-label="Paused" on.close={game.walk_on()} on.keydown={ignore_repeat(event)}>
+  <dialog.Dialog
+    class="parchment pause"
+    aria-label="Paused"
+    on.close={game.walk_on()}
+    on.keydown={ignore_repeat(event)}
+  >
     <h2>"A short rest"</h2>
     <p>"The road and your watch have stopped. The errands are still only in your head."</p>
     <button class="primary" autofocus on.click={game.walk_on()}>"Walk on"</button>
