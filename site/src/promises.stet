@@ -4,7 +4,7 @@ import ./cue { wrong_details }
 import ./errand { Errand, Outcome, Span, Wish }
 import ./journey { Journey }
 import ./report { errands_that_ended }
-import ./road { Road }
+import ./road { Road, Visit }
 import ./scene { stop_ms }
 
 spec fn was_run_in(journey: Journey, errand: Errand, span: Span) -> Bool {
@@ -62,6 +62,18 @@ pub proof fn blame_is_fair(journey: Journey, errand: Errand) {
     some(:changed(_)) => was_run_in(journey, errand, errand.first.chance)
     some(:canceled(stop)) =>
       was_run_in(journey, errand, Span { from: stop, to: journey.road.scenes.size })
+  }
+}
+
+// Every request and piece of news that the hero is judged by has a villager who tells it, at the
+// stop from which it counts.
+pub proof fn all_news_is_told(road: Road, errand: Errand) {
+  require road.errands.has(errand)
+  claim road.visit_at(errand.first.told_at) == Visit { errand, news: :asked }
+  claim match errand.twist {
+    none => true
+    some(:canceled(stop)) => road.visit_at(stop) == Visit { errand, news: :canceled }
+    some(:changed(wish)) => road.visit_at(wish.told_at) == Visit { errand, news: :changed }
   }
 }
 

@@ -4,6 +4,7 @@ import ./journey { Journey, StepMs }
 import ./report { Recalls, recalls_of }
 import ./road { Road }
 import ./route { Route }
+import ./scene { stop_ms }
 import ./signposts { Mark, Score, Side, Signposts }
 import ./words
 
@@ -57,6 +58,14 @@ pub type Session {
   }
   claim every method except [advance] {
     @journey.visit is none or @journey.visit == old @journey.visit
+  }
+  // Only a step moves the road, and only hearing a villager out sends them away.
+  claim every method except [set_out, advance] { @journey.elapsed_ms == old @journey.elapsed_ms }
+  claim every method except [set_out, finish_listening] {
+    if old @journey.visit is not none { @journey.visit == old @journey.visit }
+  }
+  claim every method except [set_out] {
+    @route == old @route and @journey.road == old @journey.road
   }
 
 pub fn Session.new(route: Route, take road: Road) -> Session {
@@ -128,6 +137,20 @@ pub fn Session.use_item(edit self, item: Item) -> Bool {
   claim result == (old @halt == :satchel and not old @journey.is_spent(item))
   claim if result { @is_walking() } else { identical(self, old self) }
 
+  // The item that the player chose is spent here and now, if it was asked about, and no other is.
+  spec was_asked = any errand in old @journey.road.errands {
+    errand.item == item and errand.first.told_at * stop_ms <= old @journey.elapsed_ms
+  }
+
+  claim every other: Item {
+    @journey.used_at_ms.get(other)
+      == if other == item and result and was_asked {
+        some(old @journey.elapsed_ms)
+      } else {
+        old @journey.used_at_ms.get(other)
+      }
+  }
+
   if @halt != :satchel { return false }
   narration = match @journey.use_item(item) {
     :used => words.narration(item, @journey.scene())
@@ -148,6 +171,13 @@ pub fn Session.advance(edit self, step_ms: StepMs) -> Encounter? {
   }
 
   claim (result == :villager) == (was_walking and @journey.visit is not none)
+
+  // No scene is skipped, and nobody who's waiting is walked past.
+  spec next_stop = old @journey.elapsed_ms / stop_ms + 1
+  claim old @journey.elapsed_ms <= @journey.elapsed_ms < (next_stop + 1) * stop_ms
+  claim if @journey.elapsed_ms >= next_stop * stop_ms and next_stop < @journey.road.scenes.size {
+    @journey.visit == @journey.road.visit_at(next_stop)
+  }
 
   // Just the step that ends the journey reports it, and with that journey's figures.
   claim (result is some(:castle(_))) == (@journey.is_over() and not old @journey.is_over())
