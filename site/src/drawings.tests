@@ -1,7 +1,9 @@
 // Each drawing is known by a feature that no other has. The features were checked by eye.
 import markup
 import ./art/landscape { Roadside }
-import ./art/portraits { CuePortrait, ScenePortrait }
+import ./art/patterns { Patterns }
+import ./art/portraits { CuePortrait, ItemPortrait, ScenePortrait }
+import ./errand { Item }
 import ./samples { scene_of }
 import ./scene { Animal, Coat, Landmark, Roof }
 
@@ -36,4 +38,54 @@ test "every scene and request is drawn with the landmark and the animal that it 
   expect drawn(CuePortrait.html(:meeting(scene.creature, landmark))) == both
   expect drawn(CuePortrait.html(:place(scene.place))) == landmark.name
   expect drawn(CuePortrait.html(:creature(scene.creature))) == animal.name
+}
+
+test "every scene has a roof and a coat, of the kinds that it names" {
+  (coat, roof) = (each(Coat.all), each(Roof.all))
+  scene = scene_of(coat, each(Animal.all), roof, each(Landmark.all))
+  for picture in [Roadside.html(scene, false).text(), ScenePortrait.html(scene).text()] {
+    expect Coat.all.filter(kind => picture.contains("coat-{kind.name}")) == [coat]
+    expect Roof.all.filter(kind => picture.contains("roof-{kind.name}")) == [roof]
+    expect picture.contains(`class="coat"`) and picture.contains(`class="roof"`)
+  }
+}
+
+const style_sheet: [u8] = embed "../style.css"
+
+// A test can't read a painted color, so this follows each class to its fill in the source.
+test "each kind of roof and coat is filled with its own color" {
+  expect style_sheet.contains(".coat-black .coat \{ fill: #38343f;")
+  expect style_sheet.contains(".coat-white .coat \{ fill: #fffefa;")
+  (class, part, color) = each(
+    ("coat-speckled", ".coat", "#e9ae66"),
+    ("roof-red", ".ink .roof", "#d8432f"),
+    ("roof-striped", ".ink .roof", "#2d68c4"),
+    ("roof-straw", ".ink .roof", "#f5cd54"),
+  )
+  expect style_sheet.contains(".{class} {part} \{ fill: url(#{class});")
+  patterns = Patterns.html().text()
+  expect patterns.split_text("<pattern")
+    .list()
+    .any(pattern => pattern.contains("id=\"{class}\"") and pattern.contains(color))
+}
+
+table feature_of(item: Item) -> Str {
+  :apple   => "M0-12q0-16 16-15"       // Its leaf.
+  :brush   => "M-15 4l-1 18M-5 4v18"   // Its bristles.
+  :coin    => "M-11 9l-2-17l8 7l5-11"  // Its crown.
+  :egg     => "M-18 4l9-7l9 8l9-8"     // Its zigzag.
+  :flowers => "M0 28v-36M0 28l-15-28"  // Their stems.
+  :horn    => "M-27-6q16 18 32-18"     // Its curve.
+  :kite    => "M-10 16q-2 14-18 10"    // Its string.
+  :letter  => "M-26-17l26 21l26-21"    // Its flap.
+  :net     => "M0-25v32M9-28v38"       // Its mesh.
+  :quill   => "M-14 14q-2-38 40-42"    // Its feather.
+  :ribbon  => "M0-6q-28-28-27 0"       // Its bow.
+  :tonic   => "M-6-28h12v10h-12z"      // Its cork.
+}
+
+test "every item is drawn as itself" {
+  item = each(Item.all)
+  picture = ItemPortrait.html(item).text()
+  expect Item.all.filter(other => picture.contains(feature_of(other))) == [item]
 }
