@@ -13,6 +13,24 @@ only been tried in Chromium.
     stet prove          # proves the claims
     stet test           # runs the tests, a few of them in Chromium
 
+## Questions for the owner
+
+The first two bear on the brief's own rules, so settle them before a release.
+
+1. **Should a changed request give back an item that was used too soon?** It doesn't. On Market Lane
+   no. 9, blow the horn at 0:48, and Odo still comes to ask for it at 1:06, when it can't be used. A
+   canceling villager likewise says to leave undone what's been done. Giving it back would honor
+   "every live errand gets one proper chance", but forgive the early try. Or the villager could stay away.
+2. **Is a near miss at an old wording a dead errand done?** Using a changed errand's item at the old
+   wording's look-alike, or four seconds off its time, is mistimed, and isn't listed among the dead
+   errands. For a canceled errand, the same slip is wrongly done.
+3. **Should a reload keep the journey?** It loses the journey or its report, without asking. The page
+   could ask first, or save them.
+4. **Should the satchel stop the road for free?** A player can open it at every stop, read the scene's
+   name and think at leisure. Looks could be counted, as the watch's are.
+5. **Is the comparison even enough?** A time has twice as long a chance as a place or a creature, and
+   a shared road adds to the totals each time it's walked, even once its log has been read.
+
 ## How to play
 
 | Key | Does |
@@ -46,20 +64,23 @@ These are proved, for calls that return. Most are stated in site/src/promises.st
 
 - **Every live errand gets exactly one proper chance.** It comes after the villager's last word and
   before the road ends, and the errand is done just when its item is used in it. No other well
-  comes before "the next well".
+  comes before "the next well". A try that's spent too soon forfeits the chance.
 - **Two chances never overlap,** counting those of dead wordings too.
 - **A decoy differs in at least one stated detail,** and so does every scene but the chance itself.
 - **Each request ends in exactly one of the five categories.** Nobody is blamed for leaving a
   canceled errand, praised for running one, or marked "wrongly done" before hearing the news.
-- **A step along the road skips no scene and no villager.** Using an item changes no other errand,
-  and a second try changes nothing.
+- **A step along the road skips no scene and no villager.** Every request, cancellation and change has
+  its villager, who stays until they're sent away. Which presses do that is only tested.
+- **The item that's chosen is the one that's spent,** at that moment, if anyone has asked about it. It
+  changes no other errand, and a second try changes nothing.
 - **No villager turns up again within a stop,** which would be a reminder.
 - **The road, the watch and the signs stand still** for the satchel, a pause or a villager.
-- **A journey reaches the castle just once,** and one that's given up never does. Nothing else is
-  added to the totals. That the page then saves it, and only once, is tested.
+- **A journey reaches the castle just once,** and one that's given up never does. No other journey's
+  figures are handed to the totals. That the page then adds and saves them, and only once, is tested.
 - **The stops that are listed as an errand's look-alikes** are just those with a decoy for the wording
   in force, before its chance. The errand couldn't have been done at any of them.
 - **The comparison counts** just the live errands of each way, and picks the ways with the best share.
+  Which way a request belongs to is only tested.
 
 The first three hold because every road is checked when it's made, by a check that's proved to accept
 just the fair ones. The planner that proposes roads isn't proved, and panics if it finds none. A test
@@ -71,8 +92,10 @@ These are only tested:
   on all 2,997 roads.
 - That the villagers' words and the scenes' names agree with the rules. A test plays whole games
   from nothing but the page's words, and gets every errand right.
-- That each animal and landmark is drawn as itself, in every scene and request. A test knows each by
-  one feature. Those features, the colors of coats and roofs, and the items were checked by eye.
+- That each animal, landmark and item is drawn as itself, with the right coat or roof. A test knows each
+  by one feature, or by its color in the source. How those look when painted was checked by eye.
+- That a held key counts once. And in sixteen sizes of window, that nothing covers the sign, and that a
+  tap meant for the road can't leave the report.
 - That the page shows no log and no hint of a chance. Two roads with the same scenes and different
   errands must have the same text and notes at each frame, and the same drawings and attributes in
   the middle of a stop. That covers a list of attributes, and not the value of an inline style.

@@ -1,5 +1,5 @@
 import test_tabs { BrowserTab, css, wait }
-import ./player { pass_stops, roadside, set_out, use_item }
+import ./player { next_stop, pass_stops, roadside, set_out, use_item }
 
 with test_tabs
 
@@ -34,6 +34,17 @@ test "an item is used by its first letter, and only once" {
   tab.press("space")
   tab.press("n")
   expect is_open(tab) and tab.is_disabled("Net") and tab.is_enabled("Coin")
+}
+
+// README.md asks the owner whether it should.
+test "a change of request doesn't give back an item that was used too soon" {
+  tab = set_out()
+  pass_stops(tab, 16)
+  use_item(tab, "Horn")
+  expect next_stop(tab) == "Instead, blow the horn in 15 seconds, at 1:06."
+  pass_stops(tab, 5)
+  tab.click("Satchel")
+  expect tab.is_disabled("Horn")
 }
 
 test "an item that nobody has asked about goes back in the satchel" {
