@@ -98,7 +98,7 @@ These are only tested:
   tap meant for the road can't leave the report.
 - That the page shows no log and no hint of a chance. Two roads with the same scenes and different
   errands must have the same text and notes at each frame, and the same drawings and attributes in
-  the middle of a stop. That covers a list of attributes, and not the value of an inline style.
+  the middle of a stop. That covers a list of attributes, and nothing may have an inline style.
 - The keys, the buttons, the frame clock, the signs' right answers, the saved totals, and all that the
   last screen says and draws.
 

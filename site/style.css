@@ -22,6 +22,7 @@ body, main { background: var(--paper); color: var(--ink); }
 
 /* Every drawing shares this pen. A roof or a coat takes its fill from the drawing that it's in. */
 .ink { stroke: var(--ink); stroke-width: 3; stroke-linejoin: round; stroke-linecap: round; }
+.ink.thin { stroke-width: 2.5; }
 .ink .fine { fill: none; stroke-width: 2; opacity: 0.55; }
 .ink .shade { fill: #27401a; stroke: none; opacity: 0.2; }
 .ink .roof { fill: #e9ecdf; stroke-dasharray: 6 8; }

@@ -79,7 +79,7 @@ fn creature_wish(told_at: Int, stop: Int) -> Wish {
 }
 
 // A tab can't list an element's attributes, so these are asked for by name. Reading a `style`
-// would need Chromium, which takes minutes, so the elements that have one are only counted.
+// would need Chromium, which takes minutes, so `glimpse` expects that no element has one.
 const attributes = """
   class id hidden title lang src href open disabled autofocus tabindex inert role aria-label
   aria-hidden aria-live aria-pressed aria-current aria-selected aria-disabled aria-description
@@ -128,9 +128,10 @@ fn Reader.markup(edit self, tab: BrowserTab, path: Str) -> List<Text> {
 
 // This is cheap enough to take at every frame.
 fn glimpse(tab: BrowserTab) -> Text {
-  (elements, styled) = (tab.count(css("*")), tab.count(css("[style]")))
+  expect tab.count(css("[style]")) == 0
+  elements = tab.count(css("*"))
   notes = Speaker.notes.map(note => "{note}").join(" ")
-  "{tab.title()}, {elements} elements, {styled} styled, notes {notes}\n{tab.screen()}"
+  "{tab.title()}, {elements} elements, notes {notes}\n{tab.screen()}"
 }
 
 // Walks until the quiet road's first chance, and calls `act` halfway through each stop.

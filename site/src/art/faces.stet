@@ -28,7 +28,7 @@ table look_of(owner: Item) -> Look {
 pub view FaceArt(owner: Item) {
   Look { hat, whiskers, skin, hair, cloth } = look_of(owner)
 
-  <g class="ink" style.stroke-width="2.5">
+  <g class="ink thin">
     <path d="M-44 62q0-34 44-34t44 34z" fill={cloth}/>
     match hat {
       :bonnet => <circle cy="-6" r="41" fill="#fffaf0"/>

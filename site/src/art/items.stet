@@ -8,7 +8,7 @@ const white = "#fffaf0"
 const wood = "#b07a4a"
 
 pub view ItemArt(item: Item) {
-  <g class="ink" style.stroke-width="2.5">
+  <g class="ink thin">
     match item {
       :apple => {
         <path d="M0-12q-24-12-24 12q2 28 24 24q22 4 24-24q0-24-24-12z" fill={red}/>

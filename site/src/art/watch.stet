@@ -1,6 +1,6 @@
 // A pocket watch whose hand goes round once a minute. It fits a square of 64 around the origin.
 pub view WatchArt(ms: Int) {
-  <g class="ink" style.stroke-width="2.5" transform="translate(0 4)">
+  <g class="ink thin" transform="translate(0 4)">
     <circle cy="-29" r="5" fill="none"/>
     <circle r="25" fill="#f0bd45"/>
     <circle r="19" fill="#fffaf0" stroke-width="1.5"/>
