@@ -13,24 +13,6 @@ only been tried in Chromium.
     stet prove          # proves the claims
     stet test           # runs the tests, a few of them in Chromium
 
-## Questions for the owner
-
-The first two bear on the brief's own rules, so settle them before a release.
-
-1. **Should a changed request give back an item that was used too soon?** It doesn't. On Market Lane
-   no. 9, blow the horn at 0:48, and Odo still comes to ask for it at 1:06, when it can't be used. A
-   canceling villager likewise says to leave undone what's been done. Giving it back would honor
-   "every live errand gets one proper chance", but forgive the early try. Or the villager could stay away.
-2. **Is a near miss at an old wording a dead errand done?** Using a changed errand's item at the old
-   wording's look-alike, or four seconds off its time, is mistimed, and isn't listed among the dead
-   errands. For a canceled errand, the same slip is wrongly done.
-3. **Should a reload keep the journey?** It loses the journey or its report, without asking. The page
-   could ask first, or save them.
-4. **Should the satchel stop the road for free?** A player can open it at every stop, read the scene's
-   name and think at leisure. Looks could be counted, as the watch's are.
-5. **Is the comparison even enough?** A time has twice as long a chance as a place or a creature, and
-   a shared road adds to the totals each time it's walked, even once its log has been read.
-
 ## How to play
 
 | Key | Does |
@@ -42,21 +24,25 @@ The first two bear on the brief's own rules, so settle them before a release.
 
 Each has a button too. There are three lengths of road, with 4, 8 or 12 errands, and 999 roads of
 each. The last screen gives a link to the road that you walked. Your totals over all finished
-journeys are kept in the browser, but a reload ends the journey that you're on.
+journeys are kept in the browser.
 
 ## What the brief left open
 
 - **An errand is run by using its item.** The satchel always holds the same twelve things, so it
-  isn't a log. Each errand gets one try. An item that nobody has asked about yet is just put back.
+  isn't a log. Each errand gets one try, and a spent item stays spent. An item that nobody has asked
+  about yet is just put back.
 - **A scene lasts three seconds,** and a timed errand's chance six. One that's due at 0:24 is done
   while the watch shows 0:21 to 0:26. The road and the watch stand still while a villager talks, the
-  satchel is open or the game is paused.
+  satchel is open or the game is paused. Opening the satchel costs nothing.
 - **A changed errand is still one request.** It's done by its new wording, wrongly done by its old
-  one, and mistimed anywhere else.
+  one, and mistimed anywhere else. So a near miss at the old wording is mistimed, and isn't a dead
+  errand done. The page can't know what the player meant.
 - **A canceled errand** is wrongly done if it's run at any time after the news, and mistimed if it
   was run before. A dead wording's scene or time still comes by, as a temptation.
 - **The comparison** is the share of live errands that were done, and each way has as many as the
-  others. "The hen at the next well" counts as a place, since the well says when.
+  others. "The hen at the next well" counts as a place, since the well says when. A time's longer
+  chance isn't allowed for, and a road adds to the totals each time it's walked to the end.
+- **A reload ends the journey,** or closes its report, without asking.
 
 ## The rules that it keeps
 

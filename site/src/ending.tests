@@ -1,5 +1,7 @@
 import test_tabs { BrowserTab, css, wait }
-import ./player { answer_to_sign, is_on_road, set_out, walk_to_the_end, walk_using }
+import ./player {
+  answer_to_sign, is_on_road, pass_stops, set_out, use_item, walk_to_the_end, walk_using,
+}
 
 with test_tabs
 
@@ -56,6 +58,21 @@ test "the dead errands are just what the hero did after being told to forget it"
   }
 
   expect tab.texts(css(".dead strong, .dead > p")) == expected
+}
+
+test "a near miss at a changed errand's old time is mistimed, and isn't a dead errand done" {
+  (seconds_late, time, outcome, listed) = each(
+    (4, "1:25", "Mistimed", "None. You never did what you’d been told to forget."),
+    (0, "1:21", "Wrongly done", "Blow the horn in 45 seconds, at 1:21"),
+  )
+  tab = set_out()
+  pass_stops(tab, 27)
+  wait(1s * seconds_late)
+  use_item(tab, "Horn")
+  walk_to_the_end(tab)
+  expect tab.texts(css(".account"))[3].contains("You did it at {time},")
+  expect tab.texts(css(".outcome"))[3] == outcome
+  expect tab.texts(css(".dead strong, .dead > p")) == [listed]
 }
 
 test "the end counts signs, looks at the watch and strays" {
