@@ -49,6 +49,14 @@ pub fn pass_stops(tab: BrowserTab, count: Int) {
   for _ in 0..count { _ = next_stop(tab) }
 }
 
+// Walks until this villager stops the road, and hears out any others on the way.
+pub fn walk_to_visitor(tab: BrowserTab, name: Str) {
+  while tab.count(css(".visitor h2", text: name)) == 0 {
+    expect is_on_road(tab)
+    if has_visitor(tab) { _ = hear_out(tab) } else { wait(3s) }
+  }
+}
+
 pub fn walk_to_the_end(tab: BrowserTab) {
   while is_on_road(tab) {
     if has_visitor(tab) { _ = hear_out(tab) } else { wait(3s) }

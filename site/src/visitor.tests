@@ -1,0 +1,77 @@
+import test_tabs { BrowserTab, css }
+import ./errand { Item }
+import ./player { hear_out, pass_stops, set_out, use_item, walk_to_visitor }
+
+with test_tabs
+
+// The name, any stamp, all that's said, and the button.
+fn shown(tab: BrowserTab) -> List<Text> { tab.texts(css(".visitor :is(h2, .stamp, p, button)")) }
+
+// Only the item is pictured, and it isn't crossed out.
+fn expect_just_the_item(tab: BrowserTab) {
+  expect tab.count(css(".rebus svg")) == 1 and tab.count(css(".rebus .item:not(.crossed) svg")) == 1
+}
+
+fn time_on_watch(tab: BrowserTab) -> Text {
+  tab.press("up")
+  tab.texts(css(".watch"))[0]
+}
+
+test "a villager who finds the item spent says that they came too late, and nothing more" {
+  (code, stop, item, time, name, purpose) = each(
+    ("stroll-9", 16, Item.horn, "0:51", "Watchman Odo", "change"),
+    ("stroll-9", 5, Item.coin, "0:27", "Reeve Tallow", "cancel"),
+    ("stroll-11", 13, Item.flowers, "0:57", "Sister Sorrel", "change"),
+  )
+  tab = set_out(code)
+  pass_stops(tab, stop)
+  use_item(tab, item.label)
+  walk_to_visitor(tab, name)
+  expect shown(tab) == [
+    name,
+    "Too late",
+    "Oh, hero! I came to {purpose} that errand, but you’ve already used the {item.name}. "
+      + "What’s done is done.",
+    "Walk on",
+  ]
+  expect_just_the_item(tab)
+  _ = hear_out(tab)
+  expect time_on_watch(tab) == time
+}
+
+test "an item that was put back isn't spent, so its errand can still be changed and done" {
+  tab = set_out()
+  pass_stops(tab, 10)
+  use_item(tab, "Horn")
+  pass_stops(tab, 6)
+  walk_to_visitor(tab, "Watchman Odo")
+  expect shown(tab) == [
+    "Watchman Odo",
+    "Changed",
+    "Wait, hero! I had it all wrong. Forget what I told you before.",
+    "Instead, blow the horn in 15 seconds, at 1:06.",
+    "I’ll remember",
+  ]
+  expect tab.count(css(".rebus svg")) == 2
+  _ = hear_out(tab)
+  pass_stops(tab, 5)
+  expect time_on_watch(tab) == "1:06"
+  use_item(tab, "Horn")
+  player.walk_to_the_end(tab)
+  expect tab.texts(css(".outcome"))[3] == "Done"
+}
+
+test "spending another item doesn't make a villager too late" {
+  tab = set_out()
+  pass_stops(tab, 8)
+  use_item(tab, "Net")
+  walk_to_visitor(tab, "Reeve Tallow")
+  expect shown(tab) == [
+    "Reeve Tallow",
+    "Canceled",
+    "Wait, hero! I’ve done the sums again, and they owe me.",
+    "Never mind about the coin. Leave that errand undone.",
+    "I’ll forget it",
+  ]
+  expect tab.count(css(".rebus svg")) == 1 and tab.count(css(".rebus .crossed svg")) == 1
+}
