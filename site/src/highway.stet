@@ -37,7 +37,8 @@ pub view Highway() {
     }
     if @visit is some(visit) {
       <Visitor
-        visit={visit}
+        item={visit.errand.item}
+        message={game.journey.message(visit)}
         is_first={game.journey.stop() == 1}
         on.finish={game.finish_listening()}
       />

@@ -1,5 +1,5 @@
 // One walk along a road: its clock, the villager who's talking, and what has left the satchel.
-import ./errand { Errand, Item, Outcome }
+import ./errand { Errand, Item, Outcome, Wish }
 import ./road { Road, Visit }
 import ./scene { Scene, stop_ms }
 
@@ -70,6 +70,18 @@ pub fn Journey.finish_listening(edit self) {
 }
 
 pub fn Journey.is_spent(self, item: Item) -> Bool { @used_at_ms.has(item) }
+
+// All that a villager tells the hero about their item.
+pub type Message = asked(Wish) | canceled | changed(Wish)
+
+pub fn Journey.message(self, visit: Visit) -> Message {
+  errand = visit.errand
+  match visit.news {
+    :asked => :asked(errand.first)
+    :canceled => :canceled
+    :changed => :changed(errand.latest())
+  }
+}
 
 // A stray is an item that nobody has asked for yet. It goes back in the satchel.
 pub type Reply = used | stray | refused

@@ -77,6 +77,19 @@ pub proof fn all_news_is_told(road: Road, errand: Errand) {
   }
 }
 
+// No villager asks the hero to do, or to leave undone, an errand whose item is spent. Any other
+// villager says just what they came to say.
+pub proof fn nothing_is_asked_of_a_spent_item(journey: Journey, visit: Visit) {
+  require journey.visit == visit
+
+  spec (errand, is_spent) = (visit.errand, journey.is_spent(visit.errand.item))
+  claim match journey.message(visit) {
+    :asked(wish) => not is_spent and visit.news == :asked and wish == errand.first
+    :canceled => not is_spent and visit.news == :canceled
+    :changed(wish) => not is_spent and visit.news == :changed and errand.twist == :changed(wish)
+  }
+}
+
 // Each request is listed under one of the five categories and no other, so their sizes add up.
 pub proof fn exactly_one_category(journey: Journey) {
   claim every errand in journey.road.errands {

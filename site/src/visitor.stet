@@ -1,15 +1,16 @@
 // A villager who has stopped the hero. The road waits until they've been heard.
 import widgets/dialog
 import ./art/portraits { CuePortrait, ItemPortrait, VillagerPortrait }
+import ./errand { Item }
 import ./held_keys { ignore_repeat }
-import ./road { Visit }
+import ./journey { Message }
 import ./villagers { owner_of }
 import ./words
 
 // A request is only told once, so a key that was meant for the road mustn't wave it away.
 const shortest_hearing = 700ms
 
-pub view Visitor(visit: Visit, is_first: Bool, on.finish) {
+pub view Visitor(item: Item, message: Message, is_first: Bool, on.finish) {
   var can_leave = false
 
   task listen {
@@ -27,8 +28,7 @@ pub view Visitor(visit: Visit, is_first: Bool, on.finish) {
     ignore_repeat(event)
   }
 
-  item = visit.errand.item
-  speech = words.speech(visit)
+  speech = words.speech(item, message)
 
   <dialog.AlertDialog
     class="parchment visitor"
@@ -40,37 +40,34 @@ pub view Visitor(visit: Visit, is_first: Bool, on.finish) {
     <header>
       <VillagerPortrait owner={item}/>
       <h2 id="speaker">{owner_of(item).name}</h2>
-      match visit.news {
-        :asked => {}
+      match message {
+        :asked(_) => {}
         :canceled => <span class="stamp">"Canceled"</span>
-        :changed => <span class="stamp">"Changed"</span>
+        :changed(_) => <span class="stamp">"Changed"</span>
       }
     </header>
     <div id="speech">
       <p class="chatter">{speech.chatter}</p>
       <p class="point">{speech.point}</p>
     </div>
-    <Rebus visit={visit}/>
+    <Rebus item={item} message={message}/>
     if is_first {
       <p class="hint">"Nobody will remind you. When the moment comes, open your satchel."</p>
     }
     <button class="primary" autofocus aria-disabled={not @can_leave} on.click={leave()}>
-      if visit.news == :canceled { "I’ll forget it" } else { "I’ll remember" }
+      if message == :canceled { "I’ll forget it" } else { "I’ll remember" }
     </button>
   </dialog.AlertDialog>
 }
 
 // The same request in pictures.
-view Rebus(visit: Visit) {
-  errand = visit.errand
-
+view Rebus(item: Item, message: Message) {
   <div class="rebus" aria-hidden="true">
-    <span class="item" class.crossed={visit.news == :canceled}>
-      <ItemPortrait item={errand.item}/>
+    <span class="item" class.crossed={message == :canceled}>
+      <ItemPortrait item={item}/>
     </span>
-    match visit.news {
-      :asked => { "→" <CuePortrait cue={errand.first.cue}/> }
-      :changed => { "→" <CuePortrait cue={errand.latest().cue}/> }
+    match message {
+      :asked(wish) | :changed(wish) => { "→" <CuePortrait cue={wish.cue}/> }
       :canceled => {}
     }
   </div>

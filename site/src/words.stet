@@ -1,6 +1,6 @@
 // Puts errands into sentences.
 import ./errand { Item, Wish }
-import ./road { Visit }
+import ./journey { Message }
 import ./scene { Scene, stop_ms, stop_seconds }
 import ./villagers { owner_of }
 
@@ -56,20 +56,19 @@ pub fn stray(item: Item) -> Text {
 // What a villager says: some chatter, and then the sentence that matters.
 pub data Speech { chatter: Text, point: Text }
 
-pub fn speech(visit: Visit) -> Speech {
-  (errand, item) = (visit.errand, visit.errand.item)
-  match visit.news {
-    :asked => Speech {
+pub fn speech(item: Item, message: Message) -> Speech {
+  match message {
+    :asked(wish) => Speech {
       chatter: "While you’re out, hero… {owner_of(item).reason}",
-      point: "Please {request(item, errand.first)}.",
+      point: "Please {request(item, wish)}.",
     }
     :canceled => Speech {
       chatter: "Wait, hero! {owner_of(item).second_thought}",
       point: "Never mind about the {item.name}. Leave that errand undone.",
     }
-    :changed => Speech {
+    :changed(wish) => Speech {
       chatter: "Wait, hero! I had it all wrong. Forget what I told you before.",
-      point: "Instead, {request(item, errand.latest())}.",
+      point: "Instead, {request(item, wish)}.",
     }
   }
 }

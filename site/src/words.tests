@@ -7,7 +7,7 @@ test "the watch shows whole seconds" {
 
 test "a request states every detail of its cue" {
   points = [grab_hen, canceled_letter, blow_horn, changed_apple].map(
-    errand => speech(Visit { errand, news: :asked }).point
+    errand => speech(errand.item, :asked(errand.first)).point
   )
   expect points == [
     "Please take the net and grab the speckled hen at the next well.",
@@ -18,9 +18,9 @@ test "a request states every detail of its cue" {
 }
 
 test "a villager who comes back gives the new wording, or none" {
-  expect speech(Visit { errand: changed_apple, news: :changed }).point
+  expect speech(:apple, :changed(changed_apple.latest())).point
     == "Instead, feed the apple to the white cat."
-  expect speech(Visit { errand: canceled_letter, news: :canceled }).point
+  expect speech(:letter, :canceled).point
     == "Never mind about the letter. Leave that errand undone."
 }
 
