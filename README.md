@@ -39,6 +39,8 @@ journeys are kept in the browser.
   errand done. The page can't know what the player meant.
 - **A canceled errand** is wrongly done if it's run at any time after the news, and mistimed if it
   was run before. A dead wording's scene or time still comes by, as a temptation.
+- **A villager who finds the item already spent comes too late.** They still stop the road, but say
+  only that they came to change or cancel the errand, with no new wording. It stays mistimed.
 - **The comparison** is the share of live errands that were done, and each way has as many as the
   others. "The hen at the next well" counts as a place, since the well says when. A time's longer
   chance isn't allowed for, and a road adds to the totals each time it's walked to the end.
@@ -57,6 +59,8 @@ These are proved, for calls that return. Most are stated in site/src/promises.st
   canceled errand, praised for running one, or marked "wrongly done" before hearing the news.
 - **A step along the road skips no scene and no villager.** Every request, cancellation and change has
   its villager, who stays until they're sent away. Which presses do that is only tested.
+- **No villager asks for an errand to be done, or left undone, once its item is spent.** They come too
+  late just then, and otherwise give their news. The words and pictures for that are only tested.
 - **The item that's chosen is the one that's spent,** at that moment, if anyone has asked about it. It
   changes no other errand, and a second try changes nothing.
 - **No villager turns up again within a stop,** which would be a reminder.

@@ -19,6 +19,11 @@ pub type Journey {
   claim if @visit is not none {
     @elapsed_ms % stop_ms == 0 and @visit == @road.visit_at(@elapsed_ms / stop_ms)
   }
+  // An item is spent after it was asked about, and before any villager who's talking came.
+  claim every errand in @road.errands {
+    if @used_at_ms.get(errand.item) is some(ms) { errand.first.told_at * stop_ms <= ms }
+  }
+  claim every _, ms in @used_at_ms { ms <= @elapsed_ms and (@visit is none or ms < @elapsed_ms) }
   claim every method { @road == old @road and @elapsed_ms >= old @elapsed_ms }
   // Nobody turns up again within a stop, which would be a reminder.
   claim every method {
@@ -71,11 +76,22 @@ pub fn Journey.finish_listening(edit self) {
 
 pub fn Journey.is_spent(self, item: Item) -> Bool { @used_at_ms.has(item) }
 
+// Why a villager comes back.
+pub type Purpose = cancel | change
+
+// What the errand's villager can no longer do, because its item was spent before their news.
+pub fn Journey.too_late_to(self, errand: Errand) -> Purpose? {
+  used_ms = try @used_at_ms.get(errand.item)
+  if used_ms / stop_ms >= try errand.twist_at() { return none }
+  if errand.is_canceled() { :cancel } else { :change }
+}
+
 // All that a villager tells the hero about their item.
-pub type Message = asked(Wish) | canceled | changed(Wish)
+pub type Message = asked(Wish) | canceled | changed(Wish) | too_late(Purpose)
 
 pub fn Journey.message(self, visit: Visit) -> Message {
   errand = visit.errand
+  if @too_late_to(errand) is some(purpose) { return :too_late(purpose) }
   match visit.news {
     :asked => :asked(errand.first)
     :canceled => :canceled

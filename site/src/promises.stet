@@ -87,6 +87,8 @@ pub proof fn nothing_is_asked_of_a_spent_item(journey: Journey, visit: Visit) {
     :asked(wish) => not is_spent and visit.news == :asked and wish == errand.first
     :canceled => not is_spent and visit.news == :canceled
     :changed(wish) => not is_spent and visit.news == :changed and errand.twist == :changed(wish)
+    :too_late(:cancel) => is_spent and visit.news == :canceled
+    :too_late(:change) => is_spent and visit.news == :changed
   }
 }
 

@@ -36,12 +36,12 @@ test "an item is used by its first letter, and only once" {
   expect is_open(tab) and tab.is_disabled("Net") and tab.is_enabled("Coin")
 }
 
-// README.md asks the owner whether it should.
-test "a change of request doesn't give back an item that was used too soon" {
+test "a villager who comes back doesn't give back an item that was used too soon" {
   tab = set_out()
   pass_stops(tab, 16)
   use_item(tab, "Horn")
-  expect next_stop(tab) == "Instead, blow the horn in 15 seconds, at 1:06."
+  expect next_stop(tab)
+    == "Oh, hero! I came to change that errand, but you’ve already used the horn. What’s done is done."
   pass_stops(tab, 5)
   tab.click("Satchel")
   expect tab.is_disabled("Horn")

@@ -44,10 +44,11 @@ pub view Visitor(item: Item, message: Message, is_first: Bool, on.finish) {
         :asked(_) => {}
         :canceled => <span class="stamp">"Canceled"</span>
         :changed(_) => <span class="stamp">"Changed"</span>
+        :too_late(_) => <span class="stamp">"Too late"</span>
       }
     </header>
     <div id="speech">
-      <p class="chatter">{speech.chatter}</p>
+      if speech.chatter is some(chatter) { <p class="chatter">{chatter}</p> }
       <p class="point">{speech.point}</p>
     </div>
     <Rebus item={item} message={message}/>
@@ -55,7 +56,11 @@ pub view Visitor(item: Item, message: Message, is_first: Bool, on.finish) {
       <p class="hint">"Nobody will remind you. When the moment comes, open your satchel."</p>
     }
     <button class="primary" autofocus aria-disabled={not @can_leave} on.click={leave()}>
-      if message == :canceled { "I’ll forget it" } else { "I’ll remember" }
+      match message {
+        :asked(_) | :changed(_) => "I’ll remember"
+        :canceled => "I’ll forget it"
+        :too_late(_) => "Walk on"
+      }
     </button>
   </dialog.AlertDialog>
 }
@@ -68,7 +73,7 @@ view Rebus(item: Item, message: Message) {
     </span>
     match message {
       :asked(wish) | :changed(wish) => { "→" <CuePortrait cue={wish.cue}/> }
-      :canceled => {}
+      :canceled | :too_late(_) => {}
     }
   </div>
 }

@@ -53,8 +53,8 @@ pub fn stray(item: Item) -> Text {
   "Nobody has asked about the {item.name}, so you put it back."
 }
 
-// What a villager says: some chatter, and then the sentence that matters.
-pub data Speech { chatter: Text, point: Text }
+// What a villager says: any chatter, and then the sentence that matters.
+pub data Speech { chatter: Text? = none, point: Text }
 
 pub fn speech(item: Item, message: Message) -> Speech {
   match message {
@@ -69,6 +69,10 @@ pub fn speech(item: Item, message: Message) -> Speech {
     :changed(wish) => Speech {
       chatter: "Wait, hero! I had it all wrong. Forget what I told you before.",
       point: "Instead, {request(item, wish)}.",
+    }
+    :too_late(purpose) => Speech {
+      point: "Oh, hero! I came to {purpose.name} that errand, but you’ve already used the "
+        + "{item.name}. What’s done is done.",
     }
   }
 }
