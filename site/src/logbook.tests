@@ -42,3 +42,65 @@ test "the log tells what became of each errand, and draws when" {
   expect drawn(tab, 4, ".chance") == "70.0%" and drawn(tab, 4, ".chance", "width") == "6.7%"
   expect drawn(tab, 4, ".dead-chance") == "86.7%"
 }
+
+// The outcome, the wordings and the account.
+fn written(tab: BrowserTab, entry: Int) -> List<Text> {
+  tab.texts(css(".logbook li:nth-child({entry}) :is(.outcome, h3 > *, p)"))
+}
+
+test "a time that was never heard isn't logged" {
+  tab = set_out()
+  walk_using(tab, [(16, "Horn")])
+  expect written(tab, 4) == [
+    "Mistimed",
+    "Blow the horn in 45 seconds, at 1:21",
+    "You did it at 0:48, too early. Watchman Odo came at 0:51, too late to change it.",
+  ]
+  expect tab.count(css(".logbook li:nth-child(4) del")) == 1
+  expect not tab.screen().contains("1:06") and not tab.screen().contains("1:03")
+  expect tab.texts(css(".this-journey .recall-bars strong"))[2] == "0 of 1"
+}
+
+test "a cancellation that came too late is logged as that, and leaves no dead errand" {
+  tab = set_out()
+  walk_using(tab, [(5, "Coin")])
+  expect written(tab, 2) == [
+    "Mistimed",
+    "Leave the coin at the red-roofed cottage",
+    "You did it at 0:15, fooled by a black pig at a stripe-roofed cottage. "
+      + "Reeve Tallow came at 0:27, too late to cancel it.",
+  ]
+  expect tab.count(css(".dead li")) == 0 and tab.has_text(css(".dead"), "None.")
+}
+
+test "a place that was never heard isn't named, pictured or drawn on the timeline" {
+  tab = set_out("stroll-11")
+  walk_using(tab, [(13, "Flowers")])
+  expect written(tab, 4) == [
+    "Mistimed",
+    "Plant the flowers at the red-roofed shrine",
+    "You did it at 0:39, fooled by a black hen at a straw-roofed shrine. "
+      + "Sister Sorrel came at 0:57, too late to change it.",
+  ]
+  expect drawn(tab, 4, ".snapshot", "aria-label") == "a speckled hen at a red-roofed shrine"
+  expect drawn(tab, 4, ".carried", "x1") == "40.0%" and drawn(tab, 4, ".carried", "x2") == "63.3%"
+  expect drawn(tab, 4, ".dead-chance") == "70.0%" and drawn(tab, 4, "svg:has(> .twist)") == "63.3%"
+  expect tab.count(css(".logbook li:nth-child(4) .chance")) == 0
+
+  // These are the shrines at 0:36 and 0:39, and not the cottages at 0:57 and 1:09.
+  expect tab.count(css(".logbook li:nth-child(4) .decoy")) == 2
+  for x in ["41.7%", "45.0%"] {
+    expect tab.count(css(".logbook li:nth-child(4) svg[x='{x}'] > .decoy")) == 1
+  }
+}
+
+test "an item that's used in the same second as the news, but after it, answers to the new wording" {
+  tab = set_out()
+  walk_using(tab, [(17, "Horn")])
+  expect written(tab, 4) == [
+    "Mistimed",
+    "Blow the horn in 45 seconds, at 1:21",
+    "Blow the horn in 15 seconds, at 1:06",
+    "It was changed at 0:51. You did it at 0:51, too early. Its chance was from 1:03 to 1:08.",
+  ]
+}
