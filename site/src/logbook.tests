@@ -1,5 +1,10 @@
 import test_tabs { BrowserTab, css }
+import ./errand { Wish }
+import ./planner
 import ./player { set_out, walk_using }
+import ./route { Route }
+import ./samples { one_stop, speckled_hen, walk_to }
+import ./scene { stop_ms }
 
 with test_tabs
 
@@ -103,4 +108,25 @@ test "an item that's used in the same second as the news, but after it, answers 
     "Blow the horn in 15 seconds, at 1:06",
     "It was changed at 0:51. You did it at 0:51, too early. Its chance was from 1:03 to 1:08.",
   ]
+}
+
+// The whole card is drawn twice, and the second time the villager had something else in mind.
+test "a new wording shows on the card just when it was heard before the item was spent" (
+  route: Route,
+) {
+  road = planner.plan(route)
+  for errand in road.errands {
+    some(:changed(wish)) = errand.twist else continue
+    other_wish = Wish { ..wish, cue: :meeting(speckled_hen, :well), chance: one_stop(0) }
+    reworded = Errand { ..errand, twist: :changed(other_wish) }
+    news_ms = wish.told_at * stop_ms
+    for used_ms in [errand.first.told_at * stop_ms, news_ms - 1, news_ms] {
+      var journey = Journey(road)
+      walk_to(edit journey, used_ms)
+      expect journey.use_item(errand.item) == :used
+      walk_to(edit journey, journey.total_ms())
+      is_same = Entry.html(journey, errand).text() == Entry.html(journey, reworded).text()
+      expect is_same == (used_ms < news_ms)
+    }
+  }
 }
