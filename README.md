@@ -41,6 +41,8 @@ journeys are kept in the browser.
   was run before. A dead wording's scene or time still comes by, as a temptation.
 - **A villager who finds the item already spent comes too late.** They still stop the road, but say
   only that they came to change or cancel the errand, with no new wording. It stays mistimed.
+  Its card in the log has just the wording that was heard, struck through, and says when they came.
+  The card's words name no chance, and its timeline has only the heard wording's.
 - **The comparison** is the share of live errands that were done, and each way has as many as the
   others. "The hen at the next well" counts as a place, since the well says when. A time's longer
   chance isn't allowed for, and a road adds to the totals each time it's walked to the end.
@@ -61,6 +63,8 @@ These are proved, for calls that return. Most are stated in site/src/promises.st
   its villager, who stays until they're sent away. Which presses do that is only tested.
 - **No villager asks for an errand to be done, or left undone, once its item is spent.** They come too
   late just then, and otherwise give their news. The words and pictures for that are only tested.
+- **Nobody is judged by a wording that they didn't hear,** and the errand that a card is drawn from has
+  no such wording. That none shows in the card's words, picture or timeline is only tested.
 - **The item that's chosen is the one that's spent,** at that moment, if anyone has asked about it. It
   changes no other errand, and a second try changes nothing.
 - **No villager turns up again within a stop,** which would be a reminder.

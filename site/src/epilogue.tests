@@ -38,7 +38,8 @@ test "a mistimed errand says what was wrong with the moment" {
     == "You did it at 0:20, too early. Its chance was from 0:21 to 0:26."
   expect account_at(blow_horn, 27).contains("0:27, too late.")
   expect account_at(canceled_letter, 16)
-    == "You did it at 0:16, fooled by a white pig at a straw-roofed mill. It was canceled at 0:21."
+    == "You did it at 0:16, fooled by a white pig at a straw-roofed mill. "
+      + "Bard Florian came at 0:21, too late to cancel it."
 }
 
 test "a dead errand that was done says when it died" {

@@ -29,6 +29,14 @@ pub type Journey {
   claim every method {
     if @stop() == old @stop() { @visit is none or @visit == old @visit }
   }
+  // Whether a villager was too late is settled as they come, so the log agrees with what they said.
+  claim every method {
+    every errand in @road.errands {
+      if errand.twist_at() is some(stop) and stop * stop_ms <= old @elapsed_ms {
+        @too_late_to(errand) == old @too_late_to(errand)
+      }
+    }
+  }
   // A try can't be taken back or moved.
   claim every method {
     every item, ms in old @used_at_ms { @used_at_ms.get(item) == ms }
@@ -84,6 +92,16 @@ pub fn Journey.too_late_to(self, errand: Errand) -> Purpose? {
   used_ms = try @used_at_ms.get(errand.item)
   if used_ms / stop_ms >= try errand.twist_at() { return none }
   if errand.is_canceled() { :cancel } else { :change }
+}
+
+// The errand as the hero knows it. A change that came too late was never told, and so only ended the
+// first wording, as a cancellation does.
+pub fn Journey.as_heard(self, errand: Errand) -> Errand {
+  if @too_late_to(errand) is not none and errand.twist_at() is some(stop) {
+    return Errand { ..errand, twist: :canceled(stop) }
+  }
+
+  errand
 }
 
 // All that a villager tells the hero about their item.

@@ -21,7 +21,8 @@ pub view Logbook(journey: Journey) {
 
 view Entry(journey: Journey, errand: Errand) {
   outcome = journey.outcome(errand)
-  wish = errand.latest()
+  heard = journey.as_heard(errand)
+  wish = heard.latest()
 
   <li class="ended-{outcome.name}">
     <header>
@@ -31,8 +32,8 @@ view Entry(journey: Journey, errand: Errand) {
     </header>
     <div class="story">
       <h3>
-        if errand.twist is not none { <del>{words.heading(errand.item, errand.first)}</del> }
-        if not errand.is_canceled() {
+        if heard.twist is not none { <del>{words.heading(errand.item, heard.first)}</del> }
+        if not heard.is_canceled() {
           <span class="request">{words.heading(errand.item, wish)}</span>
         }
       </h3>
@@ -44,6 +45,6 @@ view Entry(journey: Journey, errand: Errand) {
     } else {
       <ScenePortrait scene={journey.road.scenes[wish.chance.from]}/>
     }
-    <Timeline journey={journey} errand={errand}/>
+    <Timeline journey={journey} errand={heard}/>
   </li>
 }

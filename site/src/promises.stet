@@ -92,6 +92,25 @@ pub proof fn nothing_is_asked_of_a_spent_item(journey: Journey, visit: Visit) {
   }
 }
 
+// The log is given a new wording just when the item wasn't spent before the news. Leaving one out
+// doesn't alter how the errand ends, so the hero is never judged by a wording that they didn't hear.
+pub proof fn judged_by_what_was_heard(journey: Journey, errand: Errand) {
+  require journey.road.errands.has(errand)
+
+  spec heard = journey.as_heard(errand)
+  spec was_too_late = errand.twist_at() is some(stop)
+    and was_run_in(journey, errand, Span { from: 0, to: stop })
+  claim (journey.too_late_to(errand) is not none) == was_too_late
+  claim journey.outcome(heard) == journey.outcome(errand)
+  claim if was_too_late {
+    heard.first == errand.first
+      and heard.latest() == errand.first
+      and journey.outcome(errand) == :mistimed
+  } else {
+    heard == errand
+  }
+}
+
 // Each request is listed under one of the five categories and no other, so their sizes add up.
 pub proof fn exactly_one_category(journey: Journey) {
   claim every errand in journey.road.errands {
