@@ -5,6 +5,7 @@ import test_tabs { BrowserTab, css, wait }
 import ./atlas { Atlas }
 import ./cue { Cue }
 import ./errand { Errand, Span, Wish }
+import ./planner
 import ./player { answer_to_sign, has_visitor, hear_out, roadside, set_out }
 import ./route { Route }
 import ./samples { one_stop, plain_scene, scene_of }
@@ -15,10 +16,10 @@ with test_tabs
 with Atlas = FakeAtlas {}
 with Speaker = FakeSpeaker {}
 
-shared type FakeAtlas { errands: List<Errand> = [] }
+shared type FakeAtlas { scenes: List<Scene> = [], errands: List<Errand> = [] }
 
 FakeAtlas is Atlas {
-  fn look_up(self, _route: Route) -> (List<Scene>, List<Errand>) { (scenes, @errands) }
+  fn look_up(self, _route: Route) -> (List<Scene>, List<Errand>) { (@scenes, @errands) }
 }
 
 shared type FakeSpeaker { notes: List<F64> = [] }
@@ -85,8 +86,8 @@ const attributes = """
   aria-hidden aria-live aria-pressed aria-current aria-selected aria-disabled aria-description
   aria-describedby aria-labelledby aria-keyshortcuts viewBox transform d points x y x1 y1 x2 y2 cx
   cy r rx ry width height color fill fill-opacity stroke stroke-width stroke-opacity
-  stroke-dasharray opacity visibility display filter mask clip-path offset stop-color stop-opacity
-  font-size font-weight
+  stroke-dasharray stroke-dashoffset opacity visibility display filter mask clip-path offset
+  stop-color stop-opacity font-size font-weight
   """
 
 // The attributes that an element has, and selectors for their values and for lacking the rest.
@@ -136,6 +137,7 @@ fn glimpse(tab: BrowserTab) -> Text {
 
 // Walks until the quiet road's first chance, and calls `act` halfway through each stop.
 fn observe(start: Int, act: fn(BrowserTab, Int) -> List<Text>) -> List<Text> {
+  Atlas.scenes = scenes
   Atlas.errands = errands_due_from(start)
   Speaker.notes = []
   tab = set_out()
@@ -201,4 +203,31 @@ test "an errand that's done, or wrongly done, looks and sounds like one that's m
     player.use_item(tab, label)
     reader.markup(tab, "main")
   })
+}
+
+test "at each frame of the net's chance, Market Lane no. 9 is drawn as it is with no errands" {
+  set_time_limit(10m)
+  road = planner.plan(Route { length: :stroll, number: 9 })
+  Atlas.scenes = road.scenes
+  var reader = Reader {}, walks = List<List<Text>>()
+  for errands in [road.errands, []] {
+    Atlas.errands = errands
+    tab = set_out()
+    var seen = List<Text>(), frames = 0
+    while frames < 12 {
+      if has_visitor(tab) { _ = hear_out(tab) }
+      if roadside(tab) == "a black goat at a red-roofed barn" {
+        seen.append(reader.markup(tab, "main"))
+        frames += 1
+      }
+
+      wait(250ms)
+    }
+
+    walks.push(seen)
+    tab.close()
+  }
+
+  for i, line in walks[0] { expect line == walks[1].get(i) }
+  expect walks[0].size == walks[1].size
 }
