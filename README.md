@@ -80,6 +80,17 @@ The first three hold because every road is checked when it's made, by a check th
 just the fair ones. The planner that proposes roads isn't proved, and panics if it finds none. A test
 plans all 2,997 roads that the page offers.
 
+The compiler checks this one, by the claims in site/src/app.stet:
+
+- **Nothing on the road looks up the errands,** so no drawing, text or sound can hang on their chances,
+  by any attribute or at any moment. Only the last screen may, and the code that makes the road, brings
+  a villager, spends an item or counts up at the castle.
+
+That check has limits. It doesn't look inside those exceptions, at road.stet's own reading of its
+errands, or at a constant that's worked out in the build. And the page is handed an errand while its
+villager talks, so new code could keep that and hint from it. Only the test of hints, below, would
+catch those, and it can miss an attribute or a moment.
+
 These are only tested:
 
 - That the planner puts a decoy before each place or creature, and gives each way as many live errands,
@@ -90,9 +101,10 @@ These are only tested:
   by one feature, or by its color in the source. How those look when painted was checked by eye.
 - That a held key counts once. And in sixteen sizes of window, that nothing covers the sign, and that a
   tap meant for the road can't leave the report.
-- That the page shows no log and no hint of a chance. Two roads with the same scenes and different
-  errands must have the same text and notes at each frame, and the same drawings and attributes in
-  the middle of a stop. That covers a list of attributes, and nothing may have an inline style.
+- That the page shows no log, and no hint that gets past the compiler's check. Two roads with the
+  same scenes and different errands must have the same text and notes at each frame, at four frames a
+  second. They must have the same drawings in the middle of each stop, and at each frame of one
+  chance. That goes by a list of attributes, and nothing may have an inline style.
 - The keys, the buttons, the frame clock, the signs' right answers, the saved totals, and all that the
   last screen says and draws.
 

@@ -6,7 +6,10 @@ import ./controls
 import ./ending { Ending }
 import ./game
 import ./highway { Highway }
+import ./journey { Journey }
 import ./record
+import ./report
+import ./road { Road }
 import ./session { Session }
 import ./speaker { BrowserSpeaker, Speaker }
 import ./title { Title }
@@ -18,6 +21,14 @@ claim before record.add_journey(recalls) {
 
 claim never uses record.add_journey except [game.advance]
 claim never uses Session.advance except [game.advance]
+
+// Nothing on the road may give a chance away, so only the last screen may look up the errands.
+// Before it, they're read just to make the road, bring a villager, spend an item and count up.
+claim never uses Road.errands except [Ending, Journey.use_item, report.recalls_of, atlas.road_for]
+claim never uses Road.visit_at except [Journey.walk]
+claim never uses Journey.walk except [Session.advance]
+claim never uses report.recalls_of except [Ending, Session.advance]
+claim never uses Atlas.look_up except [atlas.road_for]
 
 with Atlas = PlannedAtlas {}
 with Speaker = BrowserSpeaker {}

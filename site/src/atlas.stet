@@ -15,7 +15,7 @@ pub data PlannedAtlas {}
 pub PlannedAtlas is Atlas {
   fn look_up(self, route: Route) -> (List<Scene>, List<Errand>) {
     road = planner.plan(route)
-    (road.scenes, road.errands)
+    (road.scenes, road.errands())
   }
 }
 

@@ -210,7 +210,7 @@ test "at each frame of the net's chance, Market Lane no. 9 is drawn as it is wit
   road = planner.plan(Route { length: :stroll, number: 9 })
   Atlas.scenes = road.scenes
   var reader = Reader {}, walks = List<List<Text>>()
-  for errands in [road.errands, []] {
+  for errands in [road.errands(), []] {
     Atlas.errands = errands
     tab = set_out()
     var seen = List<Text>(), frames = 0

@@ -20,7 +20,7 @@ pub type Journey {
     @elapsed_ms % stop_ms == 0 and @visit == @road.visit_at(@elapsed_ms / stop_ms)
   }
   // An item is spent after it was asked about, and before any villager who's talking came.
-  claim every errand in @road.errands {
+  claim every errand in @road.errands() {
     if @used_at_ms.get(errand.item) is some(ms) { errand.first.told_at * stop_ms <= ms }
   }
   claim every _, ms in @used_at_ms { ms <= @elapsed_ms and (@visit is none or ms < @elapsed_ms) }
@@ -31,7 +31,7 @@ pub type Journey {
   }
   // Whether a villager was too late is settled as they come, so the log agrees with what they said.
   claim every method {
-    every errand in @road.errands {
+    every errand in @road.errands() {
       if errand.twist_at() is some(stop) and stop * stop_ms <= old @elapsed_ms {
         @too_late_to(errand) == old @too_late_to(errand)
       }
@@ -94,8 +94,8 @@ pub fn Journey.too_late_to(self, errand: Errand) -> Purpose? {
   if errand.is_canceled() { :cancel } else { :change }
 }
 
-// The errand as the hero knows it. A change that came too late was never told, and so only ended the
-// first wording, as a cancellation does.
+// The errand as the hero knows it. A change that came too late was never told, and so only ended
+// the first wording, as a cancellation does.
 pub fn Journey.as_heard(self, errand: Errand) -> Errand {
   if @too_late_to(errand) is not none and errand.twist_at() is some(stop) {
     return Errand { ..errand, twist: :canceled(stop) }
@@ -121,7 +121,7 @@ pub fn Journey.message(self, visit: Visit) -> Message {
 pub type Reply = used | stray | refused
 
 pub fn Journey.use_item(edit self, item: Item) -> Reply {
-  spec was_asked = any errand in old @road.errands {
+  spec was_asked = any errand in old @road.errands() {
     errand.item == item and errand.first.told_at <= old @stop()
   }
 
@@ -139,7 +139,7 @@ pub fn Journey.use_item(edit self, item: Item) -> Reply {
 
   if @is_spent(item) or not @is_under_way() { return :refused }
   stop = @stop()
-  if not @road.errands.any(errand => errand.item == item and errand.first.told_at <= stop) {
+  if not @road.errands().any(errand => errand.item == item and errand.first.told_at <= stop) {
     @stray_count += 1
     return :stray
   }

@@ -12,7 +12,7 @@ pub view Logbook(journey: Journey) {
     <h2>"The quest log, at last"</h2>
     <Legend/>
     <ol class="logbook">
-      for errand in journey.road.errands key errand.item {
+      for errand in journey.road.errands() key errand.item {
         <Entry journey={journey} errand={errand}/>
       }
     </ol>

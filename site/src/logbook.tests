@@ -115,7 +115,7 @@ test "a new wording shows on the card just when it was heard before the item was
   route: Route,
 ) {
   road = planner.plan(route)
-  for errand in road.errands {
+  for errand in road.errands() {
     some(:changed(wish)) = errand.twist else continue
     other_wish = Wish { ..wish, cue: :meeting(speckled_hen, :well), chance: one_stop(0) }
     reworded = Errand { ..errand, twist: :changed(other_wish) }

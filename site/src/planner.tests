@@ -1,7 +1,7 @@
 import ./route { road_count }
 
 fn is_balanced(road: Road, length: Length) -> Bool {
-  live = road.errands.filter(errand => not errand.is_canceled())
+  live = road.errands().filter(errand => not errand.is_canceled())
   Way.all.all(way => live.count(errand => errand.latest().cue.way() == way) == length.each_way)
 }
 
@@ -22,12 +22,12 @@ test "every route leads to a road, with its decoys and as many live errands for 
   set_time_limit(120s)
   length = each(Length.stroll, Length.trek, Length.quest)
   road = plan(Route { length, number: each(1..=road_count) })
-  expect road.scenes.size == length.stops and road.errands.size == length.errand_count()
+  expect road.scenes.size == length.stops and road.errands().size == length.errand_count()
   expect is_balanced(road, length)
-  expect road.errands.all(suits_its_item)
-  expect road.errands.count(errand => errand.is_canceled()) == length.canceled
-  expect road.errands.count(errand => errand.wishes().size == 2) == length.changed
-  expect road.errands.all(errand => has_its_decoys(road, errand))
+  expect road.errands().all(suits_its_item)
+  expect road.errands().count(errand => errand.is_canceled()) == length.canceled
+  expect road.errands().count(errand => errand.wishes().size == 2) == length.changed
+  expect road.errands().all(errand => has_its_decoys(road, errand))
 }
 
 test "a route always leads to the same road" (route: Route) {

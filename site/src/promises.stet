@@ -14,7 +14,7 @@ spec fn was_run_in(journey: Journey, errand: Errand, span: Span) -> Bool {
 // A live errand is done just when it's run in its one chance, which is on the road and comes after
 // the villager's last word.
 pub proof fn one_proper_chance(journey: Journey, errand: Errand) {
-  require journey.road.errands.has(errand) and not errand.is_canceled()
+  require journey.road.errands().has(errand) and not errand.is_canceled()
 
   spec wish = errand.latest()
   claim wish.told_at <= wish.chance.from < wish.chance.to <= journey.road.scenes.size
@@ -24,9 +24,9 @@ pub proof fn one_proper_chance(journey: Journey, errand: Errand) {
 // No moment suits two errands, so the hero never has to give one up for another. Nor can a dead
 // wording come due at the same moment as a live one.
 pub proof fn chances_never_overlap(road: Road, i: Int, j: Int, stop: Int) {
-  require 0 <= i < j < road.errands.size and 0 <= stop < road.scenes.size
+  require 0 <= i < j < road.errands().size and 0 <= stop < road.scenes.size
 
-  spec (a, b, scene) = (road.errands[i], road.errands[j], road.scenes[stop])
+  spec (a, b, scene) = (road.errands()[i], road.errands()[j], road.scenes[stop])
   claim not ((a.first.fits(stop, scene) or a.latest().fits(stop, scene))
     and (b.first.fits(stop, scene) or b.latest().fits(stop, scene)))
 }
@@ -34,14 +34,14 @@ pub proof fn chances_never_overlap(road: Road, i: Int, j: Int, stop: Int) {
 // A place or a creature has every stated detail at its chance, and at least one wrong anywhere
 // else.
 pub proof fn decoys_differ(road: Road, errand: Errand, wish: Wish, stop: Int) {
-  require road.errands.has(errand) and (wish == errand.first or wish == errand.latest())
+  require road.errands().has(errand) and (wish == errand.first or wish == errand.latest())
   require wish.cue is not :delay(_) and 0 <= stop < road.scenes.size
   claim (wrong_details(wish.cue, road.scenes[stop]) >= 1) == not wish.chance.has(stop)
 }
 
 // A timed errand is done just when it's run up to three seconds early, or less than three late.
 pub proof fn three_seconds_either_way(journey: Journey, errand: Errand, stops: Int, ms: Int) {
-  require journey.road.errands.has(errand) and not errand.is_canceled()
+  require journey.road.errands().has(errand) and not errand.is_canceled()
   require errand.latest().cue == :delay(stops) and journey.used_at_ms.get(errand.item) == ms
 
   spec due_ms = (errand.latest().told_at + stops) * stop_ms
@@ -51,7 +51,7 @@ pub proof fn three_seconds_either_way(journey: Journey, errand: Errand, stops: I
 // Nobody is blamed for leaving a canceled errand, praised for running one, or blamed for ignoring
 // news that they hadn't yet heard.
 pub proof fn blame_is_fair(journey: Journey, errand: Errand) {
-  require journey.road.errands.has(errand)
+  require journey.road.errands().has(errand)
 
   spec (outcome, is_run) = (journey.outcome(errand), journey.is_spent(errand.item))
   claim (outcome == :rightly_dropped) == (errand.is_canceled() and not is_run)
@@ -68,7 +68,7 @@ pub proof fn blame_is_fair(journey: Journey, errand: Errand) {
 // Every request and piece of news that the hero is judged by has a villager who tells it, at the
 // stop from which it counts.
 pub proof fn all_news_is_told(road: Road, errand: Errand) {
-  require road.errands.has(errand)
+  require road.errands().has(errand)
   claim road.visit_at(errand.first.told_at) == Visit { errand, news: :asked }
   claim match errand.twist {
     none => true
@@ -93,13 +93,14 @@ pub proof fn nothing_is_asked_of_a_spent_item(journey: Journey, visit: Visit) {
 }
 
 // The log is given a new wording just when the item wasn't spent before the news. Leaving one out
-// doesn't alter how the errand ends, so the hero is never judged by a wording that they didn't hear.
+// doesn't alter how the errand ends, so the hero is never judged by a wording that they didn't
+// hear.
 pub proof fn judged_by_what_was_heard(journey: Journey, errand: Errand) {
-  require journey.road.errands.has(errand)
+  require journey.road.errands().has(errand)
 
   spec heard = journey.as_heard(errand)
-  spec was_too_late = errand.twist_at() is some(stop)
-    and was_run_in(journey, errand, Span { from: 0, to: stop })
+  spec was_too_late =
+    errand.twist_at() is some(stop) and was_run_in(journey, errand, Span { from: 0, to: stop })
   claim (journey.too_late_to(errand) is not none) == was_too_late
   claim journey.outcome(heard) == journey.outcome(errand)
   claim if was_too_late {
@@ -113,13 +114,13 @@ pub proof fn judged_by_what_was_heard(journey: Journey, errand: Errand) {
 
 // Each request is listed under one of the five categories and no other, so their sizes add up.
 pub proof fn exactly_one_category(journey: Journey) {
-  claim every errand in journey.road.errands {
+  claim every errand in journey.road.errands() {
     every outcome: Outcome {
       errands_that_ended(journey, outcome).has(errand) == (outcome == journey.outcome(errand))
     }
   }
 
-  claim journey.road.errands.size
+  claim journey.road.errands().size
     == errands_that_ended(journey, :done).size
       + errands_that_ended(journey, :missed).size
       + errands_that_ended(journey, :mistimed).size

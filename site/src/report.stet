@@ -5,7 +5,7 @@ import ./errand { Errand, Outcome }
 import ./journey { Journey }
 
 pub fn errands_that_ended(journey: Journey, outcome: Outcome) -> List<Errand> {
-  journey.road.errands.filter(errand => journey.outcome(errand) == outcome)
+  journey.road.errands().filter(errand => journey.outcome(errand) == outcome)
 }
 
 // How many live errands of one kind there were, and how many of them were done.
@@ -56,7 +56,7 @@ pub fn recalls_of(journey: Journey) -> Recalls {
 }
 
 fn recall_of(journey: Journey, way: Way) -> Recall {
-  spec errands = journey.road.errands
+  spec errands = journey.road.errands()
   claim result.done == errands.count(
     errand => errand.latest().cue.way() == way and journey.outcome(errand) == :done
   )
@@ -66,7 +66,7 @@ fn recall_of(journey: Journey, way: Way) -> Recall {
     == errands.count(errand => errand.latest().cue.way() == way and not errand.is_canceled())
 
   var done = 0, asked = 0
-  for errand in journey.road.errands {
+  for errand in journey.road.errands() {
     if errand.latest().cue.way() != way or errand.is_canceled() { continue }
     asked += 1
     if journey.outcome(errand) == :done { done += 1 }

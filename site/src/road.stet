@@ -7,8 +7,11 @@ import ./scene { Scene }
 pub type News = asked | canceled | changed
 pub data Visit { errand: Errand, news: News }
 
-pub type Road { pub readonly scenes: List<Scene>, pub readonly errands: List<Errand> }
+pub type Road { pub readonly scenes: List<Scene>, errands: List<Errand> }
   claim is_fair(@scenes, @errands)
+
+// The field is private, and this is a call, so that app.stet can say who may look.
+pub fn Road.errands(self) -> read List<Errand> { @errands }
 
 // The brief's rules, written for the prover. `Road.if_fair` is proved to agree with them.
 pub spec fn is_fair(scenes: [Scene], errands: [Errand]) -> Bool {

@@ -138,7 +138,7 @@ pub fn Session.use_item(edit self, item: Item) -> Bool {
   claim if result { @is_walking() } else { identical(self, old self) }
 
   // The item that the player chose is spent here and now, if it was asked about, and no other is.
-  spec was_asked = any errand in old @journey.road.errands {
+  spec was_asked = any errand in old @journey.road.errands() {
     errand.item == item and errand.first.told_at * stop_ms <= old @journey.elapsed_ms
   }
 
