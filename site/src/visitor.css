@@ -11,6 +11,7 @@ h2 { margin: 0; font-size: min(1.35rem, 5vw); }
   border-radius: 6px;
   color: #b8402a;
   font-weight: bold;
+  white-space: nowrap;
   rotate: -8deg;
 }
 
