@@ -53,6 +53,29 @@ test "doing just what the villagers say gets every errand right" {
   expect tab.texts(css(".outcomes dd")) == [done, "0", "0", dropped, "0"]
 }
 
+test "a hero who uses each item at once finds that every villager who comes back is too late" {
+  set_time_limit(120s)
+  tab = player.set_out("quest-999")
+  var asked = 0, too_late = 0
+  while is_on_road(tab) {
+    said = next_stop(tab) else continue
+    if said.starts_with("Oh, hero!") {
+      too_late += 1
+      continue
+    }
+
+    item = Item.all.first_where(item => said.contains(item.name)) else panic("no item is named")
+    player.use_item(tab, item.label)
+    asked += 1
+  }
+
+  expect asked == 12 and too_late == 6
+  expect tab.texts(css(".outcomes dd")) == ["0", "0", "12", "0", "0"]
+  for ending in ["too late to change it.", "too late to cancel it."] {
+    expect tab.texts(css(".account")).count(account => account.ends_with(ending)) == 3
+  }
+}
+
 test "random clicks and keys never break the page" {
   set_time_limit(120s)
   tab = player.set_out("trek-1")
