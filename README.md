@@ -20,11 +20,48 @@ only been tried in Chromium.
 | ← → | Sorts a sign: take the shorter way, trust the word over the shape, and disbelieve goblins |
 | Space or ↓ | Opens the satchel. Pick an item, or type its first letter, to run an errand |
 | ↑ | Shows your watch for a moment |
-| Escape | Pauses |
+| Escape | Pauses, and hides the sign and the roadside |
 
 Each has a button too. There are three lengths of road, with 4, 8 or 12 errands, and 999 roads of
-each. The last screen gives a link to the road that you walked. Your totals over all finished
-journeys are kept in the browser.
+each. The last screen gives a link to the road that you walked. Your totals, your bests and the roads
+that you know are kept in the browser.
+
+## Renown
+
+| For each | Renown |
+|-|-|
+| Right sign | +1, or +2 if it makes the streak 10 or more |
+| Wrong sign | -3 |
+| Sign that runs out | -1 |
+| Look at the watch | -2 |
+| Satchel closed with nothing spent, as when an item is put back | -5 |
+| Errand done | +100 |
+| Errand rightly dropped | +50 |
+| Errand wrongly done | -50 |
+
+It starts at 0, and may be negative. The road counts the first five rows, and errands are paid at the
+castle, where a bill lists each row that happened. Asking for the watch while it's out does nothing,
+and a pause is free. Rank goes by renown for each of the road's errands: Squire from 50, Knight from
+90, Hero from 110, and otherwise Page.
+
+- **Only a first walk counts,** since the log gives a road's answers away. A road is known from the
+  moment you set out. Walking it again is practice, which changes neither bests nor totals. The page
+  picks no known road until all 999 of that length are known.
+- **Each length keeps its best** finished first walk. "Forget my journeys" clears the totals, the bests
+  and the known roads.
+- **After a first walk, the link carries your renown,** as in `?road=stroll-9&beat=325`. A friend's first
+  walk from that link's button ends by saying who won. A `beat` that isn't one to five digits, with or
+  without a minus, is ignored.
+
+The ticket left these open:
+
+- **A pause also hides the line that says what the hero just did,** since it names the roadside.
+- **Right signs are one row of the bill,** whether they paid 1 or 2.
+- **A link's button says "Practice" for any known road,** with or without a `beat`.
+- **"Forget my journeys" is on the first screen once any road is known,** even with no totals.
+- **A first walk that's under way when another tab forgets** still counts, and makes its road known
+  again. If that tab has walked the same road to the end by then, it's practice.
+- **Roads that were walked before there was renown aren't known,** since only their totals were saved.
 
 ## What the brief left open
 
@@ -33,7 +70,7 @@ journeys are kept in the browser.
   about yet is just put back.
 - **A scene lasts three seconds,** and a timed errand's chance six. One that's due at 0:24 is done
   while the watch shows 0:21 to 0:26. The road and the watch stand still while a villager talks, the
-  satchel is open or the game is paused. Opening the satchel costs nothing.
+  satchel is open or the game is paused. Opening the satchel takes no time.
 - **A changed errand is still one request.** It's done by its new wording, wrongly done by its old
   one, and mistimed anywhere else. So a near miss at the old wording is mistimed, and isn't a dead
   errand done. The page can't know what the player meant.
@@ -45,7 +82,7 @@ journeys are kept in the browser.
   The card's words name no chance, and its timeline has only the heard wording's.
 - **The comparison** is the share of live errands that were done, and each way has as many as the
   others. "The hen at the next well" counts as a place, since the well says when. A time's longer
-  chance isn't allowed for, and a road adds to the totals each time it's walked to the end.
+  chance isn't allowed for.
 - **A reload ends the journey,** or closes its report, without asking.
 
 ## The rules that it keeps
