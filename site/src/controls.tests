@@ -1,5 +1,7 @@
 import test_tabs { BrowserTab, css, wait }
-import ./player { answer_to_sign, has_visitor, hear_out, hold, is_on_road, pass_stops, set_out }
+import ./player {
+  answer_to_sign, has_visitor, hear_out, hold, is_on_road, pass_stops, set_out, use_item,
+}
 
 with test_tabs
 
@@ -82,9 +84,37 @@ test "the watch shows only for a glance, and doesn't count the time that village
   expect tab.count(css(".watch")) == 0
 }
 
+test "asking for the watch while it's out doesn't keep it out" {
+  tab = set_out()
+  wait(500ms)
+  tab.press("up")
+  wait(1s)
+  tab.press("up")
+  wait(250ms)
+  expect tab.count(css(".watch")) == 1
+  wait(250ms)
+  expect tab.count(css(".watch")) == 0
+}
+
+test "a pause hides the sign, the roadside and the deed that names it, until the hero walks on" {
+  tab = set_out()
+  pass_stops(tab, 8)
+  use_item(tab, "Net")
+  on_show = [".signpost", ".caption", ".roadside"]
+  before = tab.screen()
+  expect on_show.all(part => tab.count(css(part)) == 1)
+  expect tab.texts(css(".narration")) == ["You take the net and grab the black goat."]
+  tab.press("escape")
+  expect on_show.all(part => tab.count(css(part)) == 0) and tab.count(css("[role=img]")) == 0
+  expect tab.count(css(".narration:empty")) == 1
+  tab.click("Walk on")
+  expect tab.screen() == before
+}
+
 test "a pause stops the watch and the signs" {
   tab = set_out()
   wait(1500ms)
+  answer = answer_to_sign(tab)
   match each(1..=3) {
     1 => tab.press("escape")
     2 => tab.click("Pause")
@@ -95,7 +125,7 @@ test "a pause stops the watch and the signs" {
   }
 
   wait(1m)
-  tab.press(answer_to_sign(tab))
+  tab.press(answer)
   tab.click("Walk on")
   expect read_watch(tab) == ["0:01"] and tally(tab) == ["0", "0"]
 }

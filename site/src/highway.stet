@@ -18,6 +18,9 @@ import ./words
 pub view Highway() {
   live visit = game.journey.visit
 
+  // It names the roadside, which a pause hides.
+  live narration = if game.halt == :pause { "" } else { game.recent_deed?.narration else "" }
+
   <div class="highway">
     <Stage/>
     <Tally/>
@@ -28,7 +31,7 @@ pub view Highway() {
         <Icon name={icons.pause}/>
       </button>
     </div>
-    <p class="narration" role="status">{game.recent_deed?.narration else ""}</p>
+    <p class="narration" role="status">{@narration}</p>
     <Controls/>
     match game.halt {
       some(:satchel) => <Satchel/>
@@ -50,16 +53,18 @@ view Stage() {
   live walked_ms = game.journey.elapsed_ms
   live stop = game.journey.stop()
   live scene = game.journey.scene()
-  live is_listening = game.journey.visit is not none
+
+  // A pause is free, so it mustn't give time to study the sign or the roadside.
+  live is_in_view = game.journey.visit is none and game.halt != :pause
 
   <Landscape walked_ms={@walked_ms} progress={F64(@walked_ms) / F64(game.journey.total_ms())}>
-    if not @is_listening {
+    if @is_in_view {
       <Passing part={F64(@walked_ms - @stop * stop_ms) / F64(stop_ms)}>
         <Roadside scene={@scene} is_on_left={@stop % 2 == 1}/>
       </Passing>
     }
     <g class="foreground">
-      if not @is_listening { <g transform="translate(0 425)"><Signpost/></g> }
+      if @is_in_view { <g transform="translate(0 425)"><Signpost/></g> }
       <g transform="translate(0 590)">
         <Hero walked_ms={@walked_ms}/>
         if game.recent_deed is some(deed) {

@@ -113,8 +113,10 @@ pub fn Session.choose(edit self, side: Side) -> Mark? {
 
 // The watch stays in a pocket, so looking at it is one more thing to remember.
 pub fn Session.glance_at_watch(edit self) {
-  if not @is_walking() { return }
-  if not @is_watch_out() { @glance_count += 1 }
+  claim if old @is_watch_out() { identical(self, old self) }
+
+  if not @is_walking() or @is_watch_out() { return }
+  @glance_count += 1
   @glance_ends_ms = @journey.elapsed_ms + glance_ms
 }
 
