@@ -5,7 +5,7 @@ import ./player {
 
 with test_tabs
 
-// The signs that have been sorted, and the streak.
+// The renown and the streak.
 fn tally(tab: BrowserTab) -> List<Text> { tab.texts(css(".tally dd")) }
 
 // The boards point left and then right, in the order of the sign's name.
@@ -26,7 +26,7 @@ test "signs are sorted by key or by button, and a wrong turn ends the streak" {
   expect tally(tab) == ["2", "2"]
   wait(750ms)
   tab.press(if answer_to_sign(tab) == "left" { "right" } else { "left" })
-  expect tally(tab) == ["2", "0"] and tab.is_visible("Wrong way!")
+  expect tally(tab) == ["-1", "0"] and tab.is_visible("Wrong way!")
 }
 
 test "a player who reads every kind of sign is never wrong" {
@@ -41,7 +41,7 @@ test "a player who reads every kind of sign is never wrong" {
     wait(750ms)
   }
 
-  expect tally(tab) == ["25", "25"]
+  expect tally(tab) == ["41", "25"]
   expect captions == Set.of(["The shorter way", "Trust the word", "Goblins lie"])
 }
 
@@ -127,7 +127,7 @@ test "a pause stops the watch and the signs" {
   wait(1m)
   tab.press(answer)
   tab.click("Walk on")
-  expect read_watch(tab) == ["0:01"] and tally(tab) == ["0", "0"]
+  expect read_watch(tab) == ["0:01"] and tally(tab) == ["-2", "0"]
 }
 
 test "holding Escape down pauses, and stays paused" {

@@ -10,7 +10,7 @@ import ./game
 import ./pause { Pause }
 import ./satchel { Satchel }
 import ./scene { stop_ms }
-import ./signposts { Mark, Sign }
+import ./signposts { Mark, Sign, hot_streak }
 import ./sound { MuteButton }
 import ./visitor { Visitor }
 import ./words
@@ -104,12 +104,11 @@ table caption(sign: Sign, mark: Mark?) -> Str {
 }
 
 view Tally() {
-  live sorted = game.signposts.score.correct
   live streak = game.signposts.streak
 
   <dl class="tally">
-    <div><dt>"Signs"</dt><dd>"{@sorted}"</dd></div>
-    <div class.hot={@streak >= 10}><dt>"Streak"</dt><dd>"{@streak}"</dd></div>
+    <div><dt>"Renown"</dt><dd>"{game.road_renown}"</dd></div>
+    <div class.hot={@streak >= hot_streak}><dt>"Streak"</dt><dd>"{@streak}"</dd></div>
   </dl>
 }
 

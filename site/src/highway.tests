@@ -1,6 +1,6 @@
 import test_tabs { css, open_tab, wait }
 import ./planner
-import ./player { has_visitor, hear_out, is_on_road, next_stop, roadside, set_out }
+import ./player { has_visitor, hear_out, is_on_road, next_stop, road_renown, roadside, set_out }
 import ./route { Route }
 
 with test_tabs
@@ -64,7 +64,9 @@ test "nothing but the landscape changes when a chance comes" {
   tab = set_out()
   var surroundings = Set<List<Text>>()
   for _ in 0..15 {
-    surroundings.add(tab.texts(css(".highway > :not(.landscape)")))
+    // The signs that run out lower the renown. renown.tests follows it frame by frame.
+    texts = tab.texts(css(".highway > :not(.landscape)"))
+    surroundings.add(texts.map(text => text.replace("Renown {road_renown(tab)} ", "Renown ")))
     _ = next_stop(tab)
   }
 

@@ -18,12 +18,17 @@ pub fn set_out(code: Str = "stroll-9") -> BrowserTab {
   tab
 }
 
+// The stop at which each live errand is done.
+pub const good_walk = [(8, "Net"), (14, "Apple"), (22, "Horn")]
+
 pub fn is_on_road(tab: BrowserTab) -> Bool { tab.count(css(".highway")) == 1 }
 pub fn has_visitor(tab: BrowserTab) -> Bool { tab.count(css(".visitor")) == 1 }
 
 pub fn roadside(tab: BrowserTab) -> Text {
   tab.attribute(css(".highway .roadside"), "aria-label") else panic("the scene has no name")
 }
+
+pub fn road_renown(tab: BrowserTab) -> Text { tab.texts(css(".tally dd"))[0] }
 
 // Returns what the villager asked.
 pub fn hear_out(tab: BrowserTab) -> Text {
@@ -74,6 +79,15 @@ pub fn answer_to_sign(tab: BrowserTab) -> Text {
   }
 
   if is_left { "left" } else { "right" }
+}
+
+// Waits for a sign that hasn't been answered, and hears out any villager meanwhile.
+pub fn sort_sign(tab: BrowserTab, is_right: Bool = true) {
+  while tab.count(css(".signpost:not(.sorted, .shaken, .gone)")) == 0 {
+    if has_visitor(tab) { _ = hear_out(tab) } else { wait(250ms) }
+  }
+
+  tab.press(if (answer_to_sign(tab) == "left") == is_right { "left" } else { "right" })
 }
 
 // Keeps a key down for a second.

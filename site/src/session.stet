@@ -1,6 +1,7 @@
 // The state of the game, and everything that a player can do to it. game.stet keeps one of these.
 import ./errand { Item }
 import ./journey { Journey, StepMs }
+import ./renown { Conduct }
 import ./report { Recalls, recalls_of }
 import ./road { Road }
 import ./route { Route }
@@ -31,6 +32,8 @@ pub type Session {
   pub readonly last_deed: Deed? = none,
   pub readonly glance_count: Int = 0,
   pub readonly glance_ends_ms: Int = 0,
+  // How often the satchel was closed with nothing spent.
+  pub readonly idle_satchel_count: Int = 0,
 }
   // The last screen has the quest log, so it comes only when the road is over.
   claim if @screen != :title { (@screen == :ending) == @journey.is_over() }
@@ -67,6 +70,10 @@ pub type Session {
   claim every method except [set_out] {
     @route == old @route and @journey.road == old @journey.road
   }
+  // A pause and a villager are free. Each of these methods says what it does to the renown.
+  claim every method except [set_out, choose, glance_at_watch, walk_on, use_item, advance] {
+    @conduct() == old @conduct()
+  }
 
 pub fn Session.new(route: Route, take road: Road) -> Session {
   Session { route, journey: Journey(road), signposts: Signposts(route) }
@@ -77,6 +84,12 @@ pub fn Session.is_walking(self) -> Bool {
 }
 
 pub fn Session.is_watch_out(self) -> Bool { @journey.elapsed_ms < @glance_ends_ms }
+
+pub fn Session.conduct(self) -> Conduct {
+  Conduct { signs: @signposts.score, glances: @glance_count, idle_satchels: @idle_satchel_count }
+}
+
+pub fn Session.road_renown(self) -> Int { @conduct().renown() }
 
 pub fn Session.recent_deed(self) -> Deed? {
   deed = try @last_deed
@@ -90,6 +103,7 @@ pub fn Session.set_out(edit self, route: Route, take road: Road) {
   claim @journey.elapsed_ms == 0 and @journey.used_at_ms.is_empty() and @journey.stray_count == 0
   claim @signposts.score == Score {} and @last_deed is none
   claim @glance_count == 0 and not @is_watch_out()
+  claim @road_renown() == 0 and @signposts.streak == 0
 
   self = Session { ..Session(route, road), screen: :road }
 }
@@ -106,6 +120,17 @@ pub fn Session.choose(edit self, side: Side) -> Mark? {
   claim (result is not none) == (old @is_walking() and old @signposts.mark is none)
   claim if result is some(mark) { (mark == :correct) == (side == old @signposts.sign.answer()) }
   claim identical(self, Session { ..old self, signposts: @signposts })
+  claim @signposts.streak == match result {
+    none => old @signposts.streak
+    some(:correct) => old @signposts.streak + 1
+    some(_) => 0
+  }
+
+  claim @road_renown() - old @road_renown() == match result {
+    none => 0
+    some(:correct) => if @signposts.streak >= 10 { 2 } else { 1 }
+    some(_) => -3
+  }
 
   if not @is_walking() { return none }
   @signposts.choose(side)
@@ -113,7 +138,11 @@ pub fn Session.choose(edit self, side: Side) -> Mark? {
 
 // The watch stays in a pocket, so looking at it is one more thing to remember.
 pub fn Session.glance_at_watch(edit self) {
-  claim if old @is_watch_out() { identical(self, old self) }
+  claim if old @is_walking() and not old @is_watch_out() {
+    @is_watch_out() and @road_renown() == old @road_renown() - 2
+  } else {
+    identical(self, old self)
+  }
 
   if not @is_walking() or @is_watch_out() { return }
   @glance_count += 1
@@ -128,8 +157,10 @@ pub fn Session.stop_for(edit self, reason: Halt) {
 }
 
 pub fn Session.walk_on(edit self) {
-  claim identical(self, Session { ..old self, halt: none })
+  claim identical(self, Session { ..old self, halt: none, idle_satchel_count: @idle_satchel_count })
+  claim @road_renown() == old @road_renown() - if old @halt == :satchel { 5 } else { 0 }
 
+  if @halt == :satchel { @idle_satchel_count += 1 }
   @halt = none
 }
 
@@ -153,10 +184,16 @@ pub fn Session.use_item(edit self, item: Item) -> Bool {
       }
   }
 
+  // Spending an item is free, whether or not it was the moment for it.
+  claim @road_renown() == old @road_renown() - if result and not was_asked { 5 } else { 0 }
+
   if @halt != :satchel { return false }
   narration = match @journey.use_item(item) {
     :used => words.narration(item, @journey.scene())
-    :stray => words.stray(item)
+    :stray => {
+      @idle_satchel_count += 1
+      words.stray(item)
+    }
     :refused => return false
   }
 
@@ -180,6 +217,12 @@ pub fn Session.advance(edit self, step_ms: StepMs) -> Encounter? {
   claim if @journey.elapsed_ms >= next_stop * stop_ms and next_stop < @journey.road.scenes.size {
     @journey.visit == @journey.road.visit_at(next_stop)
   }
+
+  // Whatever goes by, a step costs only a sign that runs out.
+  spec runs_out = was_walking
+    and old @signposts.mark is none
+    and old @signposts.age_ms + step_ms >= old @signposts.patience_ms()
+  claim @road_renown() == old @road_renown() - if runs_out { 1 } else { 0 }
 
   // Just the step that ends the journey reports it, and with that journey's figures.
   claim (result is some(:castle(_))) == (@journey.is_over() and not old @journey.is_over())

@@ -30,7 +30,16 @@ pub table Mark | shown_ms: Int {
   too_slow     | 500
 }
 
-pub data Score { correct: Int = 0, wrong: Int = 0, too_slow: Int = 0, best_streak: Int = 0 }
+pub const hot_streak = 10
+
+// `hot` counts those of the correct signs that made the streak a hot one.
+pub data Score {
+  correct: Int = 0,
+  hot: Int = 0,
+  wrong: Int = 0,
+  too_slow: Int = 0,
+  best_streak: Int = 0,
+}
 
 pub fn Score.total(self) -> Int { @correct + @wrong + @too_slow }
 
@@ -45,6 +54,7 @@ pub type Signposts {
   pub readonly streak: Int = 0,
 }
   claim 0 <= @streak <= @score.best_streak <= @score.correct
+  claim 0 <= @score.hot <= @score.correct
 
 pub fn Signposts.new(route: Route) -> Signposts {
   var rng = random.new(route.number)
@@ -88,6 +98,7 @@ fn Signposts.settle(edit self, mark: Mark) {
   (@mark, @age_ms) = (mark, 0)
   @streak = if mark == :correct { @streak + 1 } else { 0 }
   @score.best_streak = max(@score.best_streak, @streak)
+  if @streak >= hot_streak { @score.hot += 1 }
   match mark {
     :correct => @score.correct += 1
     :wrong => @score.wrong += 1

@@ -1,0 +1,67 @@
+import test_tabs { css, wait }
+import ./player {
+  good_walk, has_visitor, hear_out, is_on_road, road_renown, roadside, set_out, sort_sign, use_item,
+}
+
+with test_tabs
+
+test "a right sign is worth two from the tenth of a streak, and a wrong one costs three" {
+  tab = set_out()
+  expect tab.texts(css(".tally dt")) == ["Renown", "Streak"] and road_renown(tab) == "0"
+  for expected in [1, 2, 3, 4, 5, 6, 7, 8, 9, 11, 13, 15] {
+    sort_sign(tab)
+    expect road_renown(tab) == "{expected}"
+  }
+
+  sort_sign(tab, is_right: false)
+  expect road_renown(tab) == "12"
+  sort_sign(tab)
+  expect road_renown(tab) == "13"
+}
+
+test "the watch and a satchel that's closed with nothing spent cost renown, and a pause is free" {
+  tab = set_out()
+  tab.press("up")
+  expect road_renown(tab) == "-2"
+  wait(1s)
+  tab.press("up")
+  expect road_renown(tab) == "-2"
+  tab.click("Satchel")
+  expect road_renown(tab) == "-2"
+  if each(true, false) { tab.click("Nothing, walk on") } else { tab.press("escape") }
+  expect road_renown(tab) == "-7"
+  use_item(tab, "Kite")
+  expect road_renown(tab) == "-12"
+  tab.click("Pause")
+  expect tab.count(css(".signpost, .roadside")) == 0
+  tab.click("Walk on")
+  expect tab.count(css(".signpost, .roadside")) == 2 and road_renown(tab) == "-12"
+}
+
+// What Renown shows at each frame of the road. The dusk deepens with every step, so it tells the
+// frames apart.
+fn renown_by_moment(uses: [(Int, Str)]) -> Map<Text?, Text> {
+  tab = set_out()
+  var shown = Map<Text?, Text>(), scene = roadside(tab), stop = 0
+  while is_on_road(tab) {
+    if has_visitor(tab) { _ = hear_out(tab) }
+    if roadside(tab) != scene {
+      (scene, stop) = (roadside(tab), stop + 1)
+      if uses.first_where(use => use.0 == stop) is some((_, label)) { use_item(tab, label) }
+    }
+
+    shown[tab.attribute(css("[fill='url(#dusk)']"), "opacity")] = road_renown(tab)
+    wait(250ms)
+  }
+
+  tab.close()
+  shown
+}
+
+test "at each moment of the road, renown is the same however the errands go" {
+  set_time_limit(120s)
+  idle = renown_by_moment([])
+  expect idle.size == 360 and idle.values().last() == "-25"
+  expect renown_by_moment(good_walk) == idle
+  expect renown_by_moment([(7, "Net"), (11, "Coin"), (27, "Horn")]) == idle
+}
