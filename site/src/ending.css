@@ -9,6 +9,7 @@
 hgroup { position: absolute; inset: 0.75rem 1rem auto; text-align: center; }
 hgroup p { margin: 0; color: var(--ink); font-style: italic; }
 h1 { margin: 0; outline: none; font-size: clamp(1.5rem, 4.5vw, 2.6rem); line-height: 1.1; }
+hgroup .renown { font-size: clamp(1.2rem, 3.2vw, 1.7rem); font-style: normal; font-weight: bold; }
 
 .choices {
   position: absolute;

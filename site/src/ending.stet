@@ -2,12 +2,14 @@
 import ./art/hero { Hero }
 import ./art/landscape { Landscape }
 import ./art/portraits { VillagerPortrait }
+import ./bill { Bill }
 import ./epilogue
 import ./errand { Outcome }
 import ./game
 import ./logbook { Logbook }
 import ./recall_bars { RecallBars }
 import ./record { PastJourneys }
+import ./renown { rank_of }
 import ./report { errands_that_ended, recalls_of }
 import ./share { Share }
 import ./villagers { owner_of }
@@ -15,6 +17,7 @@ import ./words
 
 pub view Ending() {
   live recalls = recalls_of(game.journey)
+  live earned = renown.at_castle(game.conduct, game.journey)
 
   // The buttons are at the top, away from fingers that are still tapping Left and Right.
   <header class="arrival">
@@ -24,6 +27,7 @@ pub view Ending() {
     <hgroup>
       <p>"Journey’s end · {game.route.title()}"</p>
       <h1 tabindex="-1" autofocus>{epilogue.verdict(@recalls)}</h1>
+      <p class="renown">"{@earned} renown · {rank_of(@earned, game.route.length).title}"</p>
     </hgroup>
     <div class="choices">
       <button class="primary" on.click={game.set_out_on_new_road(game.route.length)}>
@@ -38,6 +42,7 @@ pub view Ending() {
       <Outcomes/>
       <RoadFigures/>
     </section>
+    <Bill lines={renown.bill(game.conduct, game.journey)}/>
     <DeadErrands/>
     <Logbook journey={game.journey}/>
     <Share route={game.route}/>

@@ -20,6 +20,7 @@ pub live journey = @state.journey
 pub live signposts = @state.signposts
 pub live halt = @state.halt
 pub live glance_count = @state.glance_count
+pub live conduct = @state.conduct()
 pub live road_renown = @state.road_renown()
 pub live is_watch_out = @state.is_watch_out()
 pub live recent_deed = @state.recent_deed()

@@ -49,7 +49,7 @@ test "in no window does a button that leaves the report come up where one of the
   walk_to_the_end(tab)
   choices = tab.bounding_boxes(css(".choices button"))
   expect not any_overlap(choices, road_buttons)
-  expect not any_overlap(choices, tab.bounding_boxes(css("h1")))
+  expect not any_overlap(choices, tab.bounding_boxes(css("h1, .renown")))
 }
 
 test "on a small phone that's held sideways, the watch doesn't hide a sign's miles" {

@@ -30,6 +30,8 @@ pub fn roadside(tab: BrowserTab) -> Text {
 
 pub fn road_renown(tab: BrowserTab) -> Text { tab.texts(css(".tally dd"))[0] }
 
+pub fn final_renown(tab: BrowserTab) -> Text { tab.texts(css(".arrival .renown"))[0] }
+
 // Returns what the villager asked.
 pub fn hear_out(tab: BrowserTab) -> Text {
   point = tab.texts(css(".visitor .point"))[0]

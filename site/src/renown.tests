@@ -65,3 +65,10 @@ test "at each moment of the road, renown is the same however the errands go" {
   expect renown_by_moment(good_walk) == idle
   expect renown_by_moment([(7, "Net"), (11, "Coin"), (27, "Horn")]) == idle
 }
+
+test "rank goes by renown for each errand" {
+  ranks = [399, 400, 719, 720, 879, 880].map(points => rank_of(points, :trek).title)
+  expect ranks == ["Page", "Squire", "Squire", "Knight", "Knight", "Hero"]
+  expect rank_of(-440, :stroll) == :page and rank_of(440, :stroll) == :hero
+  expect rank_of(1319, :quest) == :knight
+}

@@ -39,7 +39,7 @@ pub data Score {
   wrong: Int = 0,
   too_slow: Int = 0,
   best_streak: Int = 0,
-}
+} where 0 <= hot <= correct
 
 pub fn Score.total(self) -> Int { @correct + @wrong + @too_slow }
 
@@ -54,7 +54,6 @@ pub type Signposts {
   pub readonly streak: Int = 0,
 }
   claim 0 <= @streak <= @score.best_streak <= @score.correct
-  claim 0 <= @score.hot <= @score.correct
 
 pub fn Signposts.new(route: Route) -> Signposts {
   var rng = random.new(route.number)
@@ -98,12 +97,13 @@ fn Signposts.settle(edit self, mark: Mark) {
   (@mark, @age_ms) = (mark, 0)
   @streak = if mark == :correct { @streak + 1 } else { 0 }
   @score.best_streak = max(@score.best_streak, @streak)
-  if @streak >= hot_streak { @score.hot += 1 }
   match mark {
     :correct => @score.correct += 1
     :wrong => @score.wrong += 1
     :too_slow => @score.too_slow += 1
   }
+
+  if @streak >= hot_streak { @score.hot += 1 }
 }
 
 // The shortest road has no goblins.

@@ -7,6 +7,10 @@ import ./villagers { owner_of }
 // The time as the hero's watch shows it, such as 1:05.
 pub fn clock_time(ms: Int) -> Text { "{ms / 60_000}:{(ms / 1000 % 60).zero_pad(2)}" }
 
+pub fn signed(points: Int) -> Text {
+  if points > 0 { "+{points}" } else { "{points}" }
+}
+
 table deed(item: Item) -> Str {
   :apple   => "feed the apple to"
   :brush   => "brush"

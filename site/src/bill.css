@@ -1,0 +1,1 @@
+.bill { justify-self: center; width: min(32rem, 100%); }
