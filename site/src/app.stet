@@ -7,6 +7,7 @@ import ./ending { Ending }
 import ./game
 import ./highway { Highway }
 import ./journey { Journey }
+import ./ledger { Record }
 import ./record
 import ./report
 import ./road { Road }
@@ -15,11 +16,17 @@ import ./speaker { BrowserSpeaker, Speaker }
 import ./title { Title }
 
 // Only the step that reaches the castle adds to the totals, and it adds that journey's figures.
-claim before record.add_journey(recalls) {
-  any Session.advance returned some(:castle(reached)) { reached == recalls }
+claim before record.add_walk(walk) {
+  any Session.advance returned some(:castle(reached)) { reached == walk }
 }
 
-claim never uses record.add_journey except [game.advance]
+// No walk begins until the record has been told of its road, and has said if it's the first.
+claim before Session.set_out(_, route, _, is_first_walk) {
+  record.begin_walk(route) returned is_first_walk
+}
+
+claim never uses record.add_walk except [game.advance]
+claim never uses Record.add_walk except [record.add_walk]
 claim never uses Session.advance except [game.advance]
 
 // Nothing on the road may give a chance away, so only the last screen may look up the errands.

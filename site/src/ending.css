@@ -20,6 +20,7 @@ hgroup .renown { font-size: clamp(1.2rem, 3.2vw, 1.7rem); font-style: normal; fo
   gap: 0.75rem;
 }
 
+.standing { margin: 0 0 -1rem; font-size: 1.25rem; font-weight: bold; text-align: center; }
 .this-journey { display: grid; gap: 0.9rem; }
 .figures { margin: 0; color: var(--faded-ink); text-align: center; }
 

@@ -8,7 +8,7 @@ import ./errand { Outcome }
 import ./game
 import ./logbook { Logbook }
 import ./recall_bars { RecallBars }
-import ./record { PastJourneys }
+import ./record { PastJourneys, SaveFailure }
 import ./renown { rank_of }
 import ./report { errands_that_ended, recalls_of }
 import ./share { Share }
@@ -37,6 +37,10 @@ pub view Ending() {
     </div>
   </header>
   <div class="sheet">
+    if game.standing == :practice {
+      <p class="standing">"You’d walked this road before, so this was practice."</p>
+    }
+    <SaveFailure/>
     <section class="this-journey" aria-label="This journey">
       <RecallBars recalls={@recalls}/>
       <Outcomes/>

@@ -2,6 +2,7 @@
 import ./atlas
 import ./errand { Item }
 import ./journey { StepMs }
+import ./ledger { Standing }
 import ./record
 import ./route { Length, Route, road_count }
 import ./session { Halt, Session }
@@ -13,6 +14,9 @@ const longest_frame_ms = 250
 const first_route = Route { length: :stroll, number: 1 }
 
 var state = Session(first_route, atlas.road_for(first_route))
+
+// What the record made of the last walk that reached the castle.
+pub var standing = Standing.practice
 
 pub live screen = @state.screen
 pub live route = @state.route
@@ -26,7 +30,11 @@ pub live is_watch_out = @state.is_watch_out()
 pub live recent_deed = @state.recent_deed()
 live is_walking = @state.is_walking()
 
-pub fn set_out(chosen: Route) { @state.set_out(chosen, atlas.road_for(chosen)) }
+pub fn set_out(chosen: Route) {
+  road = atlas.road_for(chosen)
+  is_first_walk = record.begin_walk(chosen)
+  @state.set_out(chosen, road, is_first_walk)
+}
 
 // Any road may come up, apart from the last one that was walked.
 pub fn set_out_on_new_road(length: Length) {
@@ -76,8 +84,8 @@ fn advance(step_ms: StepMs) {
   match @state.advance(step_ms) {
     none => {}
     some(:villager) => sound.greeting()
-    some(:castle(recalls)) => {
-      record.add_journey(recalls)
+    some(:castle(walk)) => {
+      @standing = record.add_walk(walk)
       sound.fanfare()
     }
   }

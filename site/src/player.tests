@@ -9,12 +9,17 @@ import test_tabs { BrowserTab, css, open_tab, wait }
 //   apple   8                             14
 //   horn    12         changed at 17      21 and 22, and the old one at 26 and 27
 pub fn set_out(code: Str = "stroll-9") -> BrowserTab {
+  tab = open_link(code)
+  tab.click(css(".roads .shared"))
+  tab
+}
+
+pub fn open_link(code: Str = "stroll-9") -> BrowserTab {
   tab = open_tab("/?road={code}")
 
   // Sound needs Chromium, where a whole journey takes a minute. sound.tests turns it on.
   tab.store(:local, "muted", "true")
   tab.set_frame_rate(4)
-  tab.click(css(".roads .shared"))
   tab
 }
 
@@ -31,6 +36,21 @@ pub fn roadside(tab: BrowserTab) -> Text {
 pub fn road_renown(tab: BrowserTab) -> Text { tab.texts(css(".tally dd"))[0] }
 
 pub fn final_renown(tab: BrowserTab) -> Text { tab.texts(css(".arrival .renown"))[0] }
+
+// What the last screen says of practice, the best and the friend.
+pub fn standing(tab: BrowserTab) -> List<Text> { tab.texts(css(".standing")) }
+
+pub const practice = "You’d walked this road before, so this was practice."
+
+pub fn give_up(tab: BrowserTab) {
+  tab.click("Pause")
+  tab.click("Give up and go home")
+}
+
+pub fn forget(tab: BrowserTab) {
+  tab.click("Forget my journeys")
+  tab.click("Forget")
+}
 
 // Returns what the villager asked.
 pub fn hear_out(tab: BrowserTab) -> Text {

@@ -1,16 +1,15 @@
 // How the player has done over all of their journeys. One road has too few errands to say much.
-import json { Json }
+import json
 import storage
 import widgets/dialog
 import ./cue { Way }
 import ./epilogue
+import ./ledger { Record, Standing, Walk }
 import ./recall_bars { RecallBars }
-import ./report { Recalls }
+import ./route { Route }
 
-data Record { journeys: Int = 0, recalls: Recalls = Recalls {} }
-Record is Json
-
-live saved = storage.slot("record", Record {}, from_text: read_record)
+// Setting out saves, and the usual notice of a failure would then cover the road's buttons.
+live saved = storage.slot("record", Record(), from_text: read_record, shows_notice: false)
 
 // A count that no play could reach is damage. Refusing it leaves room to add any journey.
 fn read_record(text: Str) -> Record? {
@@ -19,17 +18,18 @@ fn read_record(text: Str) -> Record? {
   if counts.all(count => 0 <= count < Int.max_value() / 2) { record } else { none }
 }
 
-pub fn add_journey(recalls: Recalls) {
-  @saved.change(record => {
-    record.journeys += 1
-    record.recalls = record.recalls.plus(recalls)
-  })
-}
+// These two go by the newest record, which another tab may have saved.
+pub fn begin_walk(route: Route) -> Bool { @saved.change(record => record.begin_walk(route)) }
+pub fn add_walk(walk: Walk) -> Standing { @saved.change(record => record.add_walk(walk)) }
 
 fn forget() {
   question = "Forget all of your journeys?"
-  if await dialog.confirm(question, accept: "Forget", is_destructive: true) {
-    @saved.set(Record {})
+  if await dialog.confirm(question, accept: "Forget", is_destructive: true) { @saved.set(Record()) }
+}
+
+pub view SaveFailure() {
+  if @saved.has_failed {
+    <p role="alert">"Your journeys couldn’t be saved on this device."</p>
   }
 }
 
@@ -41,7 +41,14 @@ pub view PastJourneys(fewest: Int) {
       <h2>"Over {@record.journeys.with_noun("journey", "journeys")}"</h2>
       <p>"{epilogue.verdict(@record.recalls)}."</p>
       <RecallBars recalls={@record.recalls}/>
-      <button class="quiet" on.click={await forget()}>"Forget my journeys"</button>
+      <ForgetButton/>
     </section>
+  } else if @record.journeys == 0 and not @record.known.is_empty() {
+    // A walk that was given up leaves no totals, but its road is known.
+    <div><ForgetButton/></div>
   }
+}
+
+view ForgetButton() {
+  <button class="quiet" on.click={await forget()}>"Forget my journeys"</button>
 }

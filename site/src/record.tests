@@ -1,5 +1,6 @@
 import test_tabs { BrowserTab, css, open_tab }
 import ./player { pass_stops, set_out, walk_using }
+import ./report { Recalls }
 
 with test_tabs
 
@@ -24,7 +25,9 @@ test "a journey that's given up isn't recorded" {
   pass_stops(tab, 2)
   tab.press("escape")
   tab.click("Give up and go home")
-  expect tab.stored(:local, "record") is none and tab.count(css(".record")) == 0
+  expect tab.count(css(".record")) == 0
+  kept = json.decode<Record>(tab.stored(:local, "record") else "")
+  expect kept.journeys == 0 and kept.recalls == Recalls {} and kept.counted.is_empty()
 }
 
 test "the record is forgotten only if the player is sure" {

@@ -1,4 +1,5 @@
 // Which road to walk. A route always leads to the same road, so a link can share one.
+import json { Json }
 
 pub const road_count = 999
 
@@ -14,6 +15,9 @@ pub table Length | title: Str     | stops: Int | each_way: Int | canceled: Int |
 pub fn Length.errand_count(self) -> Int { 3 * @each_way + @canceled }
 
 pub data Route { length: Length, number: RoadNumber }
+
+Length is Json
+Route is Json
 
 pub fn Route.title(self) -> Text { "{@length.title} no. {@number}" }
 

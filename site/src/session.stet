@@ -1,8 +1,9 @@
 // The state of the game, and everything that a player can do to it. game.stet keeps one of these.
 import ./errand { Item }
 import ./journey { Journey, StepMs }
+import ./ledger { Walk }
 import ./renown { Conduct }
-import ./report { Recalls, recalls_of }
+import ./report { recalls_of }
 import ./road { Road }
 import ./route { Route }
 import ./scene { stop_ms }
@@ -21,11 +22,12 @@ pub type Halt = satchel | pause
 pub data Deed { item: Item, narration: Text, at_ms: Int }
 
 // What a step along the road may come to. A chance isn't one of them.
-pub type Encounter = villager | castle(Recalls)
+pub type Encounter = villager | castle(Walk)
 
 pub type Session {
   pub readonly screen: Screen = :title,
   pub readonly route: Route,
+  pub readonly is_first_walk: Bool = false,
   pub readonly journey: Journey,
   pub readonly signposts: Signposts,
   pub readonly halt: Halt? = none,
@@ -68,7 +70,9 @@ pub type Session {
     if old @journey.visit is not none { @journey.visit == old @journey.visit }
   }
   claim every method except [set_out] {
-    @route == old @route and @journey.road == old @journey.road
+    @route == old @route
+      and @journey.road == old @journey.road
+      and @is_first_walk == old @is_first_walk
   }
   // A pause and a villager are free. Each of these methods says what it does to the renown.
   claim every method except [set_out, choose, glance_at_watch, walk_on, use_item, advance] {
@@ -96,8 +100,9 @@ pub fn Session.recent_deed(self) -> Deed? {
   if @journey.elapsed_ms < deed.at_ms + narration_ms { deed } else { none }
 }
 
-pub fn Session.set_out(edit self, route: Route, take road: Road) {
+pub fn Session.set_out(edit self, route: Route, take road: Road, is_first_walk: Bool) {
   claim @is_walking() and @route == route and @journey.road == road
+  claim @is_first_walk == is_first_walk
 
   // Nothing is left of the journey before.
   claim @journey.elapsed_ms == 0 and @journey.used_at_ms.is_empty() and @journey.stray_count == 0
@@ -105,7 +110,7 @@ pub fn Session.set_out(edit self, route: Route, take road: Road) {
   claim @glance_count == 0 and not @is_watch_out()
   claim @road_renown() == 0 and @signposts.streak == 0
 
-  self = Session { ..Session(route, road), screen: :road }
+  self = Session { ..Session(route, road), screen: :road, is_first_walk }
 }
 
 pub fn Session.go_home(edit self) {
@@ -226,8 +231,11 @@ pub fn Session.advance(edit self, step_ms: StepMs) -> Encounter? {
 
   // Just the step that ends the journey reports it, and with that journey's figures.
   claim (result is some(:castle(_))) == (@journey.is_over() and not old @journey.is_over())
-  claim if result is some(:castle(recalls)) {
-    @screen == :ending and recalls == recalls_of(@journey)
+  claim if result is some(:castle(walk)) {
+    @screen == :ending
+      and walk.recalls == recalls_of(@journey)
+      and walk.route == @route
+      and walk.is_first == @is_first_walk
   }
 
   if not @is_walking() { return none }
@@ -235,7 +243,7 @@ pub fn Session.advance(edit self, step_ms: StepMs) -> Encounter? {
   @signposts.advance(step_ms)
   if @journey.is_over() {
     @screen = :ending
-    return :castle(recalls_of(@journey))
+    return :castle(Walk { route: @route, is_first: @is_first_walk, recalls: recalls_of(@journey) })
   }
 
   if @journey.visit is none { none } else { :villager }

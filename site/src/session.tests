@@ -1,4 +1,4 @@
-import ./report { Recall }
+import ./report { Recall, Recalls }
 import ./samples { sample_road }
 import ./scene { stop_ms }
 
@@ -6,7 +6,7 @@ const lane = Route { length: :stroll, number: 1 }
 
 fn on_sample_road() -> Session {
   var session = Session(lane, sample_road())
-  session.set_out(lane, sample_road())
+  session.set_out(lane, sample_road(), true)
   session
 }
 
@@ -14,7 +14,7 @@ fn on_sample_road() -> Session {
 fn arrivals(edit session: Session, steps: Int) -> List<Recalls> {
   var reported = List<Recalls>()
   for _ in 0..steps {
-    if session.advance(stop_ms) is some(:castle(recalls)) { reported.push(recalls) }
+    if session.advance(stop_ms) is some(:castle(walk)) { reported.push(walk.recalls) }
     session.finish_listening()
   }
 

@@ -6,7 +6,7 @@ import ./art/landscape { Landscape, Passing, Roadside }
 import ./field_guide { FieldGuide, Village }
 import ./game
 import ./how_to { HowTo }
-import ./record { PastJourneys }
+import ./record { PastJourneys, SaveFailure }
 import ./route { Length, Route }
 import ./scene { Creature, Place, Scene, stop_ms }
 import ./words
@@ -30,6 +30,7 @@ pub view Title() {
   </header>
   <div class="sheet">
     <Roads/>
+    <SaveFailure/>
     <HowTo/>
     <PastJourneys fewest={1}/>
     <section>

@@ -1,0 +1,67 @@
+// What the browser remembers of the player's journeys, and which walks count. record.stet saves it.
+import json { Json }
+import ./report { Recalls }
+import ./route { Route }
+
+// A journey that has reached the castle. `is_first` was settled as the hero set out.
+pub data Walk { route: Route, is_first: Bool, recalls: Recalls }
+
+pub type Standing = practice | counted
+
+pub type Record {
+  pub readonly journeys: Int = 0,
+  pub readonly recalls: Recalls = Recalls {},
+  pub readonly known: Set<Route> = Set(),
+  // Two tabs can each be on a first walk of one road, if the record was forgotten in between.
+  pub readonly counted: Set<Route> = Set(),
+}
+  // Nothing is forgotten, short of starting a new record.
+  claim every method {
+    every route: Route {
+      (@known.has(route) or not old @known.has(route))
+        and (@counted.has(route) or not old @counted.has(route))
+    }
+  }
+  // Only the end of a walk changes the figures.
+  claim every method except [add_walk] { identical(self, Record { ..old self, known: @known }) }
+
+pub Record is Json
+
+pub fn Record.new() -> Record { Record {} }
+
+// Returns whether this is the road's first walk.
+pub fn Record.begin_walk(edit self, route: Route) -> Bool {
+  claim result == not old @known.has(route)
+  claim every other: Route {
+    @known.has(other) == (other == route or old @known.has(other))
+  }
+
+  @known.add(route)
+}
+
+pub fn Record.add_walk(edit self, walk: Walk) -> Standing {
+  claim (result != :practice) == (walk.is_first and not old @counted.has(walk.route))
+  claim if result == :practice {
+    identical(self, old self)
+  } else {
+    @counted.has(walk.route)
+      and @known.has(walk.route)
+      and @journeys == old @journeys + 1
+      and @recalls == old @recalls.plus(walk.recalls)
+  }
+
+  claim every other: Route {
+    other == walk.route
+      or (@known.has(other) == old @known.has(other)
+        and @counted.has(other) == old @counted.has(other))
+  }
+
+  if not walk.is_first or @counted.has(walk.route) { return :practice }
+  @counted.add(walk.route)
+
+  // Another tab may have forgotten the road since the hero set out.
+  @known.add(walk.route)
+  @journeys += 1
+  @recalls = @recalls.plus(walk.recalls)
+  :counted
+}

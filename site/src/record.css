@@ -1,0 +1,1 @@
+[role="alert"] { margin: 0; color: var(--wrongly-done); text-align: center; }
