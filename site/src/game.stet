@@ -4,7 +4,7 @@ import ./errand { Item }
 import ./journey { StepMs }
 import ./ledger { Standing }
 import ./record
-import ./route { Length, Route, road_count }
+import ./route { Length, Route }
 import ./session { Halt, Session }
 import ./signposts { Side }
 import ./sound
@@ -36,11 +36,7 @@ pub fn set_out(chosen: Route) {
   @state.set_out(chosen, road, is_first_walk)
 }
 
-// Any road may come up, apart from the last one that was walked.
-pub fn set_out_on_new_road(length: Length) {
-  skipped = Random.below(road_count - 1)
-  set_out(Route { length, number: (@route.number + skipped) % road_count + 1 })
-}
+pub fn set_out_on_new_road(length: Length) { set_out(record.pick_road(length, @route.number)) }
 
 pub fn go_home() { @state.go_home() }
 pub fn finish_listening() { @state.finish_listening() }

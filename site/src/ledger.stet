@@ -1,7 +1,7 @@
 // What the browser remembers of the player's journeys, and which walks count. record.stet saves it.
 import json { Json }
 import ./report { Recalls }
-import ./route { Route }
+import ./route { Length, RoadNumber, Route, road_count }
 
 // A journey that has reached the castle. `is_first` was settled as the hero set out.
 pub data Walk { route: Route, is_first: Bool, recalls: Recalls }
@@ -64,4 +64,31 @@ pub fn Record.add_walk(edit self, walk: Walk) -> Standing {
   @journeys += 1
   @recalls = @recalls.plus(walk.recalls)
   :counted
+}
+
+// The roads that the page may pick. It keeps off the last walk's number, unless that's the only one
+// that isn't known.
+pub fn Record.roads_to_pick(self, length: Length, last: RoadNumber) -> List<Route> {
+  spec are_all_known = every number: RoadNumber { @known.has(Route { length, number }) }
+  claim not result.is_empty()
+  claim every route in result {
+    route.length == length and (are_all_known or not @known.has(route))
+  }
+
+  claim if are_all_known {
+    every number: RoadNumber { result.has(Route { length, number }) == (number != last) }
+  }
+
+  var others = List<Route>()
+  for number in 1..=road_count {
+    if number != last { others.push(Route { length, number }) }
+  }
+
+  prove every number: RoadNumber { others.has(Route { length, number }) == (number != last) }
+  unknown = others.filter(route => not @known.has(route))
+  if not unknown.is_empty() { return unknown }
+  prove every route in others { @known.has(route) }
+  prove every number: RoadNumber { number == last or @known.has(Route { length, number }) }
+  skipped = Route { length, number: last }
+  if @known.has(skipped) { others } else { [skipped] }
 }

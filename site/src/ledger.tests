@@ -89,3 +89,42 @@ test "with no room to save, the road is clear, the end says so, and a second wal
   walk_using(tab, [])
   expect standing(tab) == [practice]
 }
+
+// A record that knows every road of every length, apart from these on Market Lane.
+fn knowing_all_but(numbers: [Int]) -> Record {
+  var record = Record()
+  for length in Length.all {
+    for number in 1..=road_count {
+      if length != :stroll or not numbers.has(number) {
+        _ = record.begin_walk(Route { length, number })
+      }
+    }
+  }
+
+  record
+}
+
+fn walk_market_lane(tab: BrowserTab) -> Text {
+  tab.click(css(".roads button:not(.shared)", showing: "Walk Market Lane"))
+  walk_using(tab, [])
+  tab.texts(css("hgroup p"))[0]
+}
+
+// A new page takes no. 1 for the road that was last walked.
+test "the page picks the one road that isn't known, and then goes on to practice" {
+  set_time_limit(120s)
+  (number, is_heard) = each((500, true), (1, false))
+  tab = player.open_link()
+  tab.store(:local, "record", json.encode(knowing_all_but([number])), is_heard: is_heard)
+  expect walk_market_lane(tab) == "Journey’s end · Market Lane no. {number}"
+  expect standing(tab) == []
+  tab.click("Back to the village")
+  expect walk_market_lane(tab) != "Journey’s end · Market Lane no. {number}"
+  expect standing(tab) == [practice]
+}
+
+test "any road that isn't known may be picked, apart from the last one" {
+  expect knowing_all_but([3, 7, 999]).roads_to_pick(:stroll, 7).map(route => route.number)
+    == [3, 999]
+  expect Record().roads_to_pick(:quest, 7).size == 998
+}

@@ -6,7 +6,7 @@ import ./cue { Way }
 import ./epilogue
 import ./ledger { Record, Standing, Walk }
 import ./recall_bars { RecallBars }
-import ./route { Route }
+import ./route { Length, RoadNumber, Route }
 
 // Setting out saves, and the usual notice of a failure would then cover the road's buttons.
 live saved = storage.slot("record", Record(), from_text: read_record, shows_notice: false)
@@ -21,6 +21,12 @@ fn read_record(text: Str) -> Record? {
 // These two go by the newest record, which another tab may have saved.
 pub fn begin_walk(route: Route) -> Bool { @saved.change(record => record.begin_walk(route)) }
 pub fn add_walk(walk: Walk) -> Standing { @saved.change(record => record.add_walk(walk)) }
+
+pub fn pick_road(length: Length, last: RoadNumber) -> Route {
+  @saved.read_again()
+  roads = @saved.value.roads_to_pick(length, last)
+  roads[Random.below(roads.size)]
+}
 
 fn forget() {
   question = "Forget all of your journeys?"
