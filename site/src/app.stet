@@ -9,6 +9,7 @@ import ./highway { Highway }
 import ./journey { Journey }
 import ./ledger { Record }
 import ./record
+import ./renown
 import ./report
 import ./road { Road }
 import ./session { Session }
@@ -31,10 +32,18 @@ claim never uses Session.advance except [game.advance]
 
 // Nothing on the road may give a chance away, so only the last screen may look up the errands.
 // Before it, they're read just to make the road, bring a villager, spend an item and count up.
-claim never uses Road.errands except [Ending, Journey.use_item, report.recalls_of, atlas.road_for]
+claim never uses Road.errands except [
+  Ending,
+  Journey.use_item,
+  report.recalls_of,
+  renown.bill,
+  atlas.road_for,
+]
+
 claim never uses Road.visit_at except [Journey.walk]
 claim never uses Journey.walk except [Session.advance]
 claim never uses report.recalls_of except [Ending, Session.advance]
+claim never uses renown.bill except [Ending, Session.advance]
 claim never uses Atlas.look_up except [atlas.road_for]
 
 with Atlas = PlannedAtlas {}

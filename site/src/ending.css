@@ -20,7 +20,8 @@ hgroup .renown { font-size: clamp(1.2rem, 3.2vw, 1.7rem); font-style: normal; fo
   gap: 0.75rem;
 }
 
-.standing { margin: 0 0 -1rem; font-size: 1.25rem; font-weight: bold; text-align: center; }
+.standing { margin: -0.5rem 0 -1.5rem; font-size: 1.25rem; font-weight: bold; text-align: center; }
+.standing p { margin: 0; }
 .this-journey { display: grid; gap: 0.9rem; }
 .figures { margin: 0; color: var(--faded-ink); text-align: center; }
 

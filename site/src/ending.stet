@@ -37,9 +37,7 @@ pub view Ending() {
     </div>
   </header>
   <div class="sheet">
-    if game.standing == :practice {
-      <p class="standing">"You’d walked this road before, so this was practice."</p>
-    }
+    <Standing/>
     <SaveFailure/>
     <section class="this-journey" aria-label="This journey">
       <RecallBars recalls={@recalls}/>
@@ -51,6 +49,20 @@ pub view Ending() {
     <Logbook journey={game.journey}/>
     <Share route={game.route}/>
     <PastJourneys fewest={2}/>
+  </div>
+}
+
+view Standing() {
+  <div class="standing">
+    match game.standing {
+      :practice => <p>"You’d walked this road before, so this was practice."</p>
+      :new_best => <p>"A new best!"</p>
+
+      // The best may be forgotten, or beaten in another tab, while this is on show.
+      :no_better => if record.bests.get(game.route.length) is some(best) {
+        <p>"Your best is {best}."</p>
+      }
+    }
   </div>
 }
 

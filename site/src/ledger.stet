@@ -4,9 +4,9 @@ import ./report { Recalls }
 import ./route { Length, RoadNumber, Route, road_count }
 
 // A journey that has reached the castle. `is_first` was settled as the hero set out.
-pub data Walk { route: Route, is_first: Bool, recalls: Recalls }
+pub data Walk { route: Route, is_first: Bool, recalls: Recalls, renown: Int }
 
-pub type Standing = practice | counted
+pub type Standing = practice | new_best | no_better
 
 pub type Record {
   pub readonly journeys: Int = 0,
@@ -14,6 +14,7 @@ pub type Record {
   pub readonly known: Set<Route> = Set(),
   // Two tabs can each be on a first walk of one road, if the record was forgotten in between.
   pub readonly counted: Set<Route> = Set(),
+  pub readonly bests: Map<Length, Int> = Map(),
 }
   // Nothing is forgotten, short of starting a new record.
   claim every method {
@@ -21,6 +22,10 @@ pub type Record {
       (@known.has(route) or not old @known.has(route))
         and (@counted.has(route) or not old @counted.has(route))
     }
+  }
+  // A best never falls.
+  claim every method {
+    every length, best in old @bests { @bests.get(length) is some(now) and now >= best }
   }
   // Only the end of a walk changes the figures.
   claim every method except [add_walk] { identical(self, Record { ..old self, known: @known }) }
@@ -56,6 +61,23 @@ pub fn Record.add_walk(edit self, walk: Walk) -> Standing {
         and @counted.has(other) == old @counted.has(other))
   }
 
+  // A walk that counts is a new best if it's the first of its length, or strictly higher.
+  spec best_before = old @bests.get(walk.route.length)
+  claim match result {
+    :practice => true
+    :new_best => if best_before is some(best) { walk.renown > best }
+    :no_better => best_before is some(best) and walk.renown <= best
+  }
+
+  claim every length: Length {
+    @bests.get(length)
+      == if result == :new_best and length == walk.route.length {
+        some(walk.renown)
+      } else {
+        old @bests.get(length)
+      }
+  }
+
   if not walk.is_first or @counted.has(walk.route) { return :practice }
   @counted.add(walk.route)
 
@@ -63,7 +85,10 @@ pub fn Record.add_walk(edit self, walk: Walk) -> Standing {
   @known.add(walk.route)
   @journeys += 1
   @recalls = @recalls.plus(walk.recalls)
-  :counted
+  if @bests.get(walk.route.length) is some(best) and walk.renown <= best { return :no_better }
+
+  @bests[walk.route.length] = walk.renown
+  :new_best
 }
 
 // The roads that the page may pick. It keeps off the last walk's number, unless that's the only one

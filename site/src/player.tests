@@ -38,7 +38,7 @@ pub fn road_renown(tab: BrowserTab) -> Text { tab.texts(css(".tally dd"))[0] }
 pub fn final_renown(tab: BrowserTab) -> Text { tab.texts(css(".arrival .renown"))[0] }
 
 // What the last screen says of practice, the best and the friend.
-pub fn standing(tab: BrowserTab) -> List<Text> { tab.texts(css(".standing")) }
+pub fn standing(tab: BrowserTab) -> List<Text> { tab.texts(css(".standing p")) }
 
 pub const practice = "You’d walked this road before, so this was practice."
 

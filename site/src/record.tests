@@ -78,3 +78,16 @@ test "whatever count was saved, a journey ends and the totals then show" {
   tab.click("Back to the village")
   expect shares(tab).size == 3
 }
+
+test "totals that were saved before there was renown open with no best, and are added to" {
+  tab = player.open_link()
+  tab.store(:local, "record", two_journeys)
+  tab.reload()
+  expect tab.is_visible("Over 2 journeys") and shares(tab) == ["1 of 4", "2 of 4", "3 of 4"]
+  expect not tab.screen().contains("Best:")
+  tab.click(css(".shared"))
+  walk_using(tab, player.good_walk)
+  tab.click("Back to the village")
+  expect tab.is_visible("Over 3 journeys") and shares(tab) == ["2 of 5", "3 of 5", "4 of 5"]
+  expect tab.is_visible("Best: 325, Squire")
+}

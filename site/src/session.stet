@@ -234,6 +234,7 @@ pub fn Session.advance(edit self, step_ms: StepMs) -> Encounter? {
   claim if result is some(:castle(walk)) {
     @screen == :ending
       and walk.recalls == recalls_of(@journey)
+      and walk.renown == renown.at_castle(@conduct(), @journey)
       and walk.route == @route
       and walk.is_first == @is_first_walk
   }
@@ -243,7 +244,12 @@ pub fn Session.advance(edit self, step_ms: StepMs) -> Encounter? {
   @signposts.advance(step_ms)
   if @journey.is_over() {
     @screen = :ending
-    return :castle(Walk { route: @route, is_first: @is_first_walk, recalls: recalls_of(@journey) })
+    return :castle(Walk {
+      route: @route,
+      is_first: @is_first_walk,
+      recalls: recalls_of(@journey),
+      renown: renown.at_castle(@conduct(), @journey),
+    })
   }
 
   if @journey.visit is none { none } else { :villager }

@@ -21,6 +21,7 @@ text { fill: var(--ink); stroke: none; font-size: 21px; font-style: italic; text
 .roads button { flex-direction: column; gap: 0.1rem; padding: 0.8rem; white-space: normal; }
 .roads strong { font-size: 1.2rem; }
 .roads small { color: inherit; font-weight: normal; }
+.mark { font-size: 0.95rem; }
 .shared { grid-column: 1 / -1; }
 
 @media (max-width: 640px) {

@@ -7,6 +7,7 @@ import ./field_guide { FieldGuide, Village }
 import ./game
 import ./how_to { HowTo }
 import ./record { PastJourneys, SaveFailure }
+import ./renown { rank_of }
 import ./route { Length, Route }
 import ./scene { Creature, Place, Scene, stop_ms }
 import ./words
@@ -77,6 +78,9 @@ view Roads() {
       >
         <strong>"Walk {length.title}"</strong>
         <small>{summary(length)}</small>
+        if record.bests.get(length) is some(best) {
+          <span class="mark">"Best: {best}, {rank_of(best, length).title}"</span>
+        }
       </button>
     }
   </section>
