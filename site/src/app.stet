@@ -22,7 +22,7 @@ claim before record.add_walk(walk) {
 }
 
 // No walk begins until the record has been told of its road, and has said if it's the first.
-claim before Session.set_out(_, route, _, is_first_walk) {
+claim before Session.set_out(_, route, _, is_first_walk, _) {
   record.begin_walk(route) returned is_first_walk
 }
 

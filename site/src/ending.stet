@@ -3,6 +3,7 @@ import ./art/hero { Hero }
 import ./art/landscape { Landscape }
 import ./art/portraits { VillagerPortrait }
 import ./bill { Bill }
+import ./challenge
 import ./epilogue
 import ./errand { Outcome }
 import ./game
@@ -37,7 +38,7 @@ pub view Ending() {
     </div>
   </header>
   <div class="sheet">
-    <Standing/>
+    <Standing earned={@earned}/>
     <SaveFailure/>
     <section class="this-journey" aria-label="This journey">
       <RecallBars recalls={@recalls}/>
@@ -47,12 +48,12 @@ pub view Ending() {
     <Bill lines={renown.bill(game.conduct, game.journey)}/>
     <DeadErrands/>
     <Logbook journey={game.journey}/>
-    <Share route={game.route}/>
+    <Share route={game.route} to_beat={if game.standing == :practice { none } else { @earned }}/>
     <PastJourneys fewest={2}/>
   </div>
 }
 
-view Standing() {
+view Standing(earned: Int) {
   <div class="standing">
     match game.standing {
       :practice => <p>"You’d walked this road before, so this was practice."</p>
@@ -62,6 +63,9 @@ view Standing() {
       :no_better => if record.bests.get(game.route.length) is some(best) {
         <p>"Your best is {best}."</p>
       }
+    }
+    if game.standing != :practice and game.to_beat is some(to_beat) {
+      <p>{challenge.verdict(earned, to_beat)}</p>
     }
   </div>
 }

@@ -20,6 +20,7 @@ pub var standing = Standing.practice
 
 pub live screen = @state.screen
 pub live route = @state.route
+pub live to_beat = @state.to_beat
 pub live journey = @state.journey
 pub live signposts = @state.signposts
 pub live halt = @state.halt
@@ -30,10 +31,10 @@ pub live is_watch_out = @state.is_watch_out()
 pub live recent_deed = @state.recent_deed()
 live is_walking = @state.is_walking()
 
-pub fn set_out(chosen: Route) {
+pub fn set_out(chosen: Route, friends_renown: Int? = none) {
   road = atlas.road_for(chosen)
   is_first_walk = record.begin_walk(chosen)
-  @state.set_out(chosen, road, is_first_walk)
+  @state.set_out(chosen, road, is_first_walk, to_beat: friends_renown)
 }
 
 pub fn set_out_on_new_road(length: Length) { set_out(record.pick_road(length, @route.number)) }

@@ -10,6 +10,7 @@ import ./route { Length, RoadNumber, Route }
 
 // Setting out saves, and the usual notice of a failure would then cover the road's buttons.
 live saved = storage.slot("record", Record(), from_text: read_record, shows_notice: false)
+pub live known = @saved.value.known
 pub live bests = @saved.value.bests
 
 // A count that no play could reach is damage. Refusing it leaves room to add any journey.

@@ -28,6 +28,8 @@ pub type Session {
   pub readonly screen: Screen = :title,
   pub readonly route: Route,
   pub readonly is_first_walk: Bool = false,
+  // The renown of the friend whose link this walk began from.
+  pub readonly to_beat: Int? = none,
   pub readonly journey: Journey,
   pub readonly signposts: Signposts,
   pub readonly halt: Halt? = none,
@@ -73,6 +75,7 @@ pub type Session {
     @route == old @route
       and @journey.road == old @journey.road
       and @is_first_walk == old @is_first_walk
+      and @to_beat == old @to_beat
   }
   // A pause and a villager are free. Each of these methods says what it does to the renown.
   claim every method except [set_out, choose, glance_at_watch, walk_on, use_item, advance] {
@@ -100,9 +103,15 @@ pub fn Session.recent_deed(self) -> Deed? {
   if @journey.elapsed_ms < deed.at_ms + narration_ms { deed } else { none }
 }
 
-pub fn Session.set_out(edit self, route: Route, take road: Road, is_first_walk: Bool) {
+pub fn Session.set_out(
+  edit self,
+  route: Route,
+  take road: Road,
+  is_first_walk: Bool,
+  to_beat: Int? = none,
+) {
   claim @is_walking() and @route == route and @journey.road == road
-  claim @is_first_walk == is_first_walk
+  claim @is_first_walk == is_first_walk and @to_beat == to_beat
 
   // Nothing is left of the journey before.
   claim @journey.elapsed_ms == 0 and @journey.used_at_ms.is_empty() and @journey.stray_count == 0
@@ -110,7 +119,7 @@ pub fn Session.set_out(edit self, route: Route, take road: Road, is_first_walk: 
   claim @glance_count == 0 and not @is_watch_out()
   claim @road_renown() == 0 and @signposts.streak == 0
 
-  self = Session { ..Session(route, road), screen: :road, is_first_walk }
+  self = Session { ..Session(route, road), screen: :road, is_first_walk, to_beat }
 }
 
 pub fn Session.go_home(edit self) {

@@ -1,14 +1,15 @@
 // A link to the road that was just walked, with the same villagers, errands and signs.
 import browser
+import ./challenge
 import ./route { Route }
 
 type Copying = not_yet | copied | refused(link: Text)
 
-pub view Share(route: Route) {
+pub view Share(route: Route, to_beat: Int?) {
   var copying = Copying.not_yet
 
   fn copy_link() {
-    link = "{window.location.origin}{window.location.pathname}?road={route.code()}"
+    link = "{window.location.origin}{window.location.pathname}{challenge.query(route, to_beat)}"
     @copying = if await Clipboard.write(link) { :copied } else { :refused(link) }
   }
 

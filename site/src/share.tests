@@ -12,6 +12,7 @@ test "the link leads a friend to the road that was just walked, and not to the o
   walk_to_the_end(tab)
   tab.click("Challenge a friend to this road")
   expect tab.has_text(css(".share"), "The link is copied.")
-  (_, some(code)) = (tab.copied() else "").cut_text("/?road=") else panic("that's no link")
+  (_, some(query)) = (tab.copied() else "").cut_text("/?road=") else panic("that's no link")
+  (code, _) = query.cut('&')
   expect code != "stroll-9" and next_stop(set_out(code)) == first_request
 }

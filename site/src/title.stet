@@ -3,6 +3,7 @@ import router
 import ./art/faces { FaceArt }
 import ./art/hero { Hero }
 import ./art/landscape { Landscape, Passing, Roadside }
+import ./challenge
 import ./field_guide { FieldGuide, Village }
 import ./game
 import ./how_to { HowTo }
@@ -63,12 +64,18 @@ view Plea() {
 
 view Roads() {
   live shared = Route.from_code(router.query("road") else "")
+  live to_beat = challenge.read_beat(router.query("beat") else "")
 
   <section class="roads" aria-label="Choose a road">
     if @shared is some(route) {
-      <button class="primary shared" on.click={game.set_out(route)}>
+      <button class="primary shared" on.click={game.set_out(route, friends_renown: @to_beat)}>
         <strong>"Walk the road you were sent"</strong>
         <small>"{route.title()} · {summary(route.length)}"</small>
+        if record.known.has(route) {
+          <span class="mark">"Practice"</span>
+        } else if @to_beat is some(to_beat) {
+          <span class="mark">"{to_beat} renown to beat"</span>
+        }
       </button>
     }
     for length in Length.all {
