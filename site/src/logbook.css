@@ -39,3 +39,12 @@ del { color: var(--faded-ink); font-weight: normal; }
 p { margin: 0.35rem 0 0; font-size: 0.95rem; line-height: 1.35; }
 .remark { color: var(--faded-ink); font-style: italic; }
 .keepsake { display: grid; padding: 0.8rem; border-radius: 14px; background: var(--meadow); }
+figure { margin: 0; }
+
+figcaption {
+  margin-top: 0.2rem;
+  color: var(--faded-ink);
+  font-size: 0.8rem;
+  line-height: 1.15;
+  text-align: center;
+}

@@ -43,7 +43,10 @@ view Entry(journey: Journey, errand: Errand) {
     if wish.cue is :delay(_) {
       <span class="keepsake"><ItemPortrait item={errand.item}/></span>
     } else {
-      <ScenePortrait scene={journey.road.scenes[wish.chance.from]}/>
+      <figure>
+        <ScenePortrait scene={journey.road.scenes[wish.chance.from]}/>
+        <figcaption>"What was wanted"</figcaption>
+      </figure>
     }
     <Timeline journey={journey} errand={heard}/>
   </li>

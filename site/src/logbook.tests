@@ -48,6 +48,15 @@ test "the log tells what became of each errand, and draws when" {
   expect drawn(tab, 4, ".dead-chance") == "86.7%"
 }
 
+test "each card's scene is captioned as what was wanted, and a timed errand has no scene" {
+  tab = set_out()
+  if each(true, false) { walk_using(tab, []) } else { walk_using(tab, [(7, "Net")]) }
+  captions = [1, 2, 3, 4].map(
+    entry => tab.texts(css(".logbook li:nth-child({entry}) .snapshot + figcaption")).join("")
+  )
+  expect captions == ["What was wanted", "What was wanted", "What was wanted", ""]
+}
+
 // The outcome, the wordings and the account.
 fn written(tab: BrowserTab, entry: Int) -> List<Text> {
   tab.texts(css(".logbook li:nth-child({entry}) :is(.outcome, h3 > *, p)"))
