@@ -24,6 +24,24 @@ test "the title screen doesn't promise that a hero may be three seconds late" {
   expect open_tab("/").has_text(css(".how-to"), "less than 3 seconds early or late")
 }
 
+test "the title screen explains points and ranks" {
+  tab = open_tab("/")
+  expect tab.texts(css(".prices li")) == [
+    "+1 right sign, or +2 from a streak of 10",
+    "-3 wrong sign",
+    "-1 sign that ran out",
+    "-2 look at the watch",
+    "-5 satchel closed with nothing spent",
+    "+100 errand done",
+    "+50 errand rightly dropped",
+    "-50 errand wrongly done",
+  ]
+  expect tab.has_text(
+    css(".scoring"),
+    "Squire from 50, Knight from 90, Hero from 110, and otherwise Page.",
+  )
+}
+
 fn is_in_window(tab: BrowserTab, target: Str, width: Int, height: Int) -> Bool {
   tab.bounding_boxes(target).all(
     box => box.x >= 0.0

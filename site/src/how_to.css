@@ -14,3 +14,9 @@ li { display: grid; grid-template: auto 1fr / 4rem 1fr; gap: 0 0.75rem; }
 .signs .picture svg { border-radius: 14px; background: var(--meadow); }
 h3 { margin: 0; font-size: 1.1rem; }
 li p { margin: 0.15rem 0 0; font-size: 0.95rem; line-height: 1.4; }
+
+.prices { columns: 17rem; margin: 0; padding: 0; list-style: none; }
+.prices li { grid-template: auto / 3rem 1fr; padding: 0.1rem 0; break-inside: avoid; }
+.prices strong { color: var(--done); text-align: right; }
+.prices .loss { color: var(--wrongly-done); }
+.prices + p { margin: 1rem 0 0; }

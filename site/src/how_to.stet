@@ -1,8 +1,10 @@
 // The rules, as a player needs them.
 import ./art/portraits { SatchelPortrait, VillagerPortrait, WatchPortrait }
 import ./art/signs { SignArt }
+import ./renown { Rank, Reason, least_for }
 import ./scene { stop_seconds }
-import ./signposts { Board, Miles, Sign }
+import ./signposts { Board, Miles, Sign, hot_streak }
+import ./words
 
 pub view HowTo() {
   <section>
@@ -47,6 +49,26 @@ pub view HowTo() {
       />
       <Example sign={:goblin(Board { says: :right, points: :right })} rule="Goblins write lies"/>
     </ul>
+  </section>
+  <Renown/>
+}
+
+view Renown() {
+  ranks = Rank.all.filter_map(rank => "{rank.title} from {try least_for(rank)}")
+
+  <section class="scoring">
+    <h2>"Win renown"</h2>
+    <p>"Errands are paid at the castle. Only your first walk of a road can be a best."</p>
+    <ul class="prices">
+      for reason in Reason.all {
+        <li>
+          <strong class.loss={reason.points < 0}>{words.signed(reason.points)}</strong>
+          " {reason.one}"
+          if reason == :right_sign { ", or +2 from a streak of {hot_streak}" }
+        </li>
+      }
+    </ul>
+    <p>"Rank goes by renown for each of the road’s errands: {ranks.join(", ")}, and otherwise Page."</p>
   </section>
 }
 
