@@ -1,1 +1,1 @@
-.bill { justify-self: center; width: min(32rem, 100%); }
+.bill { max-width: 32rem; }

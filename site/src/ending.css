@@ -9,7 +9,17 @@
 hgroup { position: absolute; inset: 0.75rem 1rem auto; text-align: center; }
 hgroup p { margin: 0; color: var(--ink); font-style: italic; }
 h1 { margin: 0; outline: none; font-size: clamp(1.5rem, 4.5vw, 2.6rem); line-height: 1.1; }
-hgroup .renown { font-size: clamp(1.2rem, 3.2vw, 1.7rem); font-style: normal; font-weight: bold; }
+
+hgroup .renown {
+  width: fit-content;
+  margin: 0.3rem auto 0;
+  padding: 0 0.9rem;
+  border-radius: 2rem;
+  background: var(--paper);
+  font-size: clamp(1.15rem, 2.6vw, 1.5rem);
+  font-style: normal;
+  font-weight: bold;
+}
 
 .choices {
   position: absolute;
@@ -51,4 +61,9 @@ dd { margin: 0; font-size: 1.9rem; font-weight: bold; line-height: 1.1; }
 
 @media (max-width: 640px) {
   .choices button { padding-inline: 0.6rem; font-size: 0.9rem; }
+}
+
+/* A phone that's held sideways has room for one line of verdict above the renown. */
+@media (max-height: 440px) {
+  h1 { font-size: clamp(1.1rem, 3.5vw, 1.8rem); }
 }

@@ -31,12 +31,12 @@ test "on a phone that's held sideways, a tap that was meant for the road doesn't
 }
 
 // Phones either way up, with and without the browser's bars, and then larger windows.
-const windows = [
+pub const windows = [
   (320, 460), (320, 568), (340, 600), (375, 550), (390, 844), (568, 280), (568, 320), (640, 360),
   (667, 375), (700, 340), (844, 390), (932, 430), (640, 480), (600, 800), (1024, 520), (1280, 800),
 ]
 
-fn any_overlap(boxes: [BoundingBox], others: [BoundingBox]) -> Bool {
+pub fn any_overlap(boxes: [BoundingBox], others: [BoundingBox]) -> Bool {
   boxes.any(box => others.any(other => box.overlaps(other)))
 }
 

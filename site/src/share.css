@@ -1,2 +1,3 @@
 .share { text-align: center; }
+button { white-space: normal; }
 p { margin: 0.75rem 0 0; color: var(--faded-ink); overflow-wrap: anywhere; }
