@@ -61,6 +61,8 @@ The ticket left these open:
 - **"Forget my journeys" is on the first screen once any road is known,** even with no totals.
 - **A first walk that's under way when another tab forgets** still counts, and makes its road known
   again. If that tab has walked the same road to the end by then, it's practice.
+- **"Your best is 325." follows the record,** so it goes if the best is forgotten on that screen.
+- **A save that fails is told on the first and last screens,** and never on the road.
 - **Roads that were walked before there was renown aren't known,** since only their totals were saved.
 
 ## What the brief left open
@@ -87,7 +89,8 @@ The ticket left these open:
 
 ## The rules that it keeps
 
-These are proved, for calls that return. Most are stated in site/src/promises.stet.
+These are proved, for calls that return. Most are stated in promises.stet, session.stet, renown.stet
+and ledger.stet.
 
 - **Every live errand gets exactly one proper chance.** It comes after the villager's last word and
   before the road ends, and the errand is done just when its item is used in it. No other well
@@ -112,10 +115,26 @@ These are proved, for calls that return. Most are stated in site/src/promises.st
   in force, before its chance. The errand couldn't have been done at any of them.
 - **The comparison counts** just the live errands of each way, and picks the ways with the best share.
   Which way a request belongs to is only tested.
+- **On the road, renown never gives away a chance, or how an errand went.** It starts at 0 and moves
+  just by the table's first five rows. Spending an item is free at any moment, and a step costs only a
+  sign that runs out. That the page shows that figure is only tested.
+- **The bill adds up exactly to the renown,** which is what the road counted and each request's pay,
+  once, by its category. It has one row for each thing that happened, and the rank is as given above.
+  How those are written on the page is only tested.
+- **A record counts a road at most once, and its bests never fall,** in whatever order walks begin and
+  end. Practice changes nothing in it, and any other walk is added, and is the best if it's the first or
+  strictly higher. No walk begins until its road is known. That two tabs both work on the newest saved
+  record, and that only "Forget my journeys" starts a new one, is only tested.
+- **The roads that the page picks from** aren't known, until all of that length are. Then they're all but
+  the last walk's number. The draw from them is only tested.
 
 The first three hold because every road is checked when it's made, by a check that's proved to accept
 just the fair ones. The planner that proposes roads isn't proved, and panics if it finds none. A test
 plans all 2,997 roads that the page offers.
+
+A browser has no lock on its storage, so one of two saves within a few milliseconds could be lost. The
+record is saved only at a press or at the castle, and a window that loses the focus pauses. A tab that
+still runs the page from before renown would drop the bests and known roads when it saves.
 
 The compiler checks this one, by the claims in site/src/app.stet:
 
@@ -142,8 +161,10 @@ These are only tested:
   same scenes and different errands must have the same text and notes at each frame, at four frames a
   second. They must have the same drawings in the middle of each stop, and at each frame of one
   chance. That goes by a list of attributes, and nothing may have an inline style.
+- That a pause hides the sign and the roadside, and that the bill and the bests fit those sixteen windows.
+- The link's `beat`, and who is said to have won.
 - The keys, the buttons, the frame clock, the signs' right answers, the saved totals, and all that the
-  last screen says and draws.
+  first and last screens say and draw.
 
 ## The code
 
@@ -151,13 +172,14 @@ It's all in site/src.
 
 | Part | Files |
 |-|-|
-| Rules | scene, cue, errand, road, journey, signposts, session, report and promises |
+| Rules | scene, cue, errand, road, journey, signposts, session, report, renown, ledger and promises |
 | Making a road | route, planner, scenery and atlas |
-| Sentences | villagers, words and epilogue |
+| Sentences | villagers, words, epilogue and challenge |
 | State | game, record, sound and speaker |
 | Screens | title, highway and ending, with their parts, and the drawings in art/ |
 
-The page uses Stet's look, icons, dialogs and shortcuts. It leaves out two parts that might have fit.
-A toast stays above a dialog, where it hid part of the satchel on a phone, so the line that
-says what the hero did is part of the road's screen. And the final log is a list of illustrated
-cards with nothing to sort or filter, so it isn't an extra/data_table.
+The page uses Stet's look, icons, dialogs and shortcuts, and extra/data_table for the bill. It
+leaves out a part in two places where one might have fit. A toast stays above a dialog, where it hid
+part of the satchel on a phone, so the line that says what the hero did is part of the road's
+screen. And the final log is a list of illustrated cards with nothing to sort or filter, so it isn't
+a table.
