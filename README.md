@@ -161,7 +161,7 @@ These are only tested:
   same scenes and different errands must have the same text and notes at each frame, at four frames a
   second. They must have the same drawings in the middle of each stop, and at each frame of one
   chance. That goes by a list of attributes, and nothing may have an inline style.
-- That a pause hides the sign and the roadside, and that the bill and the bests fit those sixteen windows.
+- That a pause hides the sign and the roadside, and that the bill and the bests fit sixteen windows.
 - The link's `beat`, and who is said to have won.
 - The keys, the buttons, the frame clock, the signs' right answers, the saved totals, and all that the
   first and last screens say and draw.

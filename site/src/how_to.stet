@@ -68,7 +68,9 @@ view Renown() {
         </li>
       }
     </ul>
-    <p>"Rank goes by renown for each of the road’s errands: {ranks.join(", ")}, and otherwise Page."</p>
+    <p>
+      "Rank goes by renown for each of the road’s errands: {ranks.join(", ")}, and otherwise Page."
+    </p>
   </section>
 }
 
