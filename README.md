@@ -19,12 +19,28 @@ only been tried in Chromium.
 |-|-|
 | ← → | Sorts a sign: take the shorter way, trust the word over the shape, and disbelieve goblins |
 | Space or ↓ | Opens the satchel. Pick an item, or type its first letter, to run an errand |
+| Backspace | Takes back the item that you've just spent |
 | ↑ | Shows your watch for a moment |
 | Escape | Pauses, and hides the sign and the roadside |
 
 Each has a button too. There are three lengths of road, with 4, 8 or 12 errands, and 999 roads of
 each. The last screen gives a link to the road that you walked. Your totals, your bests and the roads
 that you know are kept in the browser.
+
+## Taking an item back
+
+After you spend an item, a line says what the hero did, for two and a half seconds on the watch. Its
+"Take it back" button, or Backspace, opens the satchel again where the hero now stands, with the item
+in it as if it had never been used. The road, the watch and the signs don't go back. It costs 5 renown
+each time, and closing that satchel with nothing spent costs another 5.
+
+The offer is hidden while the road is stopped, and its time stands still. It ends with the line, when
+you open the satchel, or at the castle. An item that was only put back gets no offer.
+
+**The offer also ends if that item's own villager comes too late,** which the ticket doesn't list. They
+have said "What's done is done" in place of their news. With the item back, you'd be judged by a change
+or a cancellation that you were never given, and the log would disagree with what they said. Any other
+villager only hides the offer.
 
 ## Renown
 
@@ -34,7 +50,7 @@ that you know are kept in the browser.
 | Wrong sign | -3 |
 | Sign that runs out | -1 |
 | Look at the watch | -2 |
-| Satchel closed with nothing spent, as when an item is put back | -5 |
+| Satchel closed with nothing spent, as when an item is put back or taken back | -5 |
 | Errand done | +100 |
 | Errand rightly dropped | +50 |
 | Errand wrongly done | -50 |
@@ -68,8 +84,8 @@ The ticket left these open:
 ## What the brief left open
 
 - **An errand is run by using its item.** The satchel always holds the same twelve things, so it
-  isn't a log. Each errand gets one try, and a spent item stays spent. An item that nobody has asked
-  about yet is just put back.
+  isn't a log. Each errand gets one try, and a spent item stays spent unless it's taken back. An item
+  that nobody has asked about yet is just put back.
 - **A scene lasts three seconds,** and a timed errand's chance six. One that's due at 0:24 is done
   while the watch shows 0:21 to 0:26. The road and the watch stand still while a villager talks, the
   satchel is open or the game is paused. Opening the satchel takes no time.
