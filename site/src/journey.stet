@@ -37,8 +37,8 @@ pub type Journey {
       }
     }
   }
-  // A try can't be taken back or moved.
-  claim every method {
+  // A try can't be moved, and only taking it back undoes it.
+  claim every method except [take_back] {
     every item, ms in old @used_at_ms { @used_at_ms.get(item) == ms }
   }
 
@@ -146,6 +146,16 @@ pub fn Journey.use_item(edit self, item: Item) -> Reply {
 
   @used_at_ms[item] = @elapsed_ms
   :used
+}
+
+// The item is back in the satchel, as if it had never been used.
+pub fn Journey.take_back(edit self, item: Item) {
+  claim identical(self, Journey { ..old self, used_at_ms: @used_at_ms })
+  claim every other: Item {
+    @used_at_ms.get(other) == if other == item { none } else { old @used_at_ms.get(other) }
+  }
+
+  @used_at_ms.swap_remove(item)
 }
 
 // How the errand ends if nothing more is done about it.

@@ -19,7 +19,7 @@ pub type Screen = title | road | ending
 pub type Halt = satchel | pause
 
 // What the hero has just done with an item.
-pub data Deed { item: Item, narration: Text, at_ms: Int }
+pub data Deed { item: Item, narration: Text, at_ms: Int, can_take_back: Bool }
 
 // What a step along the road may come to. A chance isn't one of them.
 pub type Encounter = villager | castle(Walk)
@@ -36,7 +36,7 @@ pub type Session {
   pub readonly last_deed: Deed? = none,
   pub readonly glance_count: Int = 0,
   pub readonly glance_ends_ms: Int = 0,
-  // How often the satchel was closed with nothing spent.
+  // How often the satchel was closed with nothing spent, or what was spent was taken back.
   pub readonly idle_satchel_count: Int = 0,
 }
   // The last screen has the quest log, so it comes only when the road is over.
@@ -59,8 +59,8 @@ pub type Session {
         and (@screen == old @screen or @screen == :title)
     }
   }
-  // Only the player's choice of an item runs an errand, and only a step brings a villager.
-  claim every method except [set_out, use_item] {
+  // Only the player runs an errand or takes it back, and only a step brings a villager.
+  claim every method except [set_out, use_item, take_back] {
     identical(@journey.used_at_ms, old @journey.used_at_ms)
   }
   claim every method except [advance] {
@@ -78,9 +78,15 @@ pub type Session {
       and @to_beat == old @to_beat
   }
   // A pause and a villager are free. Each of these methods says what it does to the renown.
-  claim every method except [set_out, choose, glance_at_watch, walk_on, use_item, advance] {
-    @conduct() == old @conduct()
-  }
+  claim every method except [
+    set_out,
+    choose,
+    glance_at_watch,
+    walk_on,
+    use_item,
+    take_back,
+    advance,
+  ] { @conduct() == old @conduct() }
 
 pub fn Session.new(route: Route, take road: Road) -> Session {
   Session { route, journey: Journey(road), signposts: Signposts(route) }
@@ -101,6 +107,16 @@ pub fn Session.road_renown(self) -> Int { @conduct().renown() }
 pub fn Session.recent_deed(self) -> Deed? {
   deed = try @last_deed
   if @journey.elapsed_ms < deed.at_ms + narration_ms { deed } else { none }
+}
+
+// The item that the player is being offered back.
+pub fn Session.offer(self) -> Item? {
+  deed = try @recent_deed()
+  if deed.can_take_back and @is_walking() { deed.item } else { none }
+}
+
+fn Session.end_offer(edit self) {
+  if edit @last_deed is some(deed) { deed.can_take_back = false }
 }
 
 pub fn Session.set_out(
@@ -165,9 +181,16 @@ pub fn Session.glance_at_watch(edit self) {
 
 pub fn Session.stop_for(edit self, reason: Halt) {
   claim @halt == if old @is_walking() { some(reason) } else { old @halt }
-  claim identical(self, Session { ..old self, halt: @halt })
+  claim if old @is_walking() and reason == :satchel {
+    identical(self, Session { ..old self, halt: @halt, last_deed: @last_deed })
+      and @last_deed == (old @last_deed).map(deed => Deed { ..deed, can_take_back: false })
+  } else {
+    identical(self, Session { ..old self, halt: @halt })
+  }
 
-  if @is_walking() { @halt = reason }
+  if not @is_walking() { return }
+  @halt = reason
+  if reason == :satchel { @end_offer() }
 }
 
 pub fn Session.walk_on(edit self) {
@@ -211,9 +234,23 @@ pub fn Session.use_item(edit self, item: Item) -> Bool {
     :refused => return false
   }
 
-  @last_deed = Deed { item, narration, at_ms: @journey.elapsed_ms }
+  @last_deed = Deed {
+    item,
+    narration,
+    at_ms: @journey.elapsed_ms,
+    can_take_back: @journey.is_spent(item),
+  }
+
   @halt = none
   true
+}
+
+// Undoes a slip of the thumb. The satchel opens again where the hero now stands.
+pub fn Session.take_back(edit self) {
+  item = @offer() else return
+  @journey.take_back(item)
+  @idle_satchel_count += 1
+  (@last_deed, @halt) = (none, :satchel)
 }
 
 pub fn Session.advance(edit self, step_ms: StepMs) -> Encounter? {

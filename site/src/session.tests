@@ -50,3 +50,46 @@ test "a journey that's given up one step from the castle never gets there" {
   session.walk_on()
   expect arrivals(edit session, 20) == [] and session.screen == :title
 }
+
+// Walks until the watch says `ms`, and hears out every villager on the way.
+fn walk_until(edit session: Session, ms: Int) {
+  while session.journey.elapsed_ms < ms {
+    _ = session.advance(min(700, ms - session.journey.elapsed_ms))
+    session.finish_listening()
+  }
+}
+
+fn use_at(edit session: Session, item: Item, ms: Int) {
+  walk_until(edit session, ms)
+  session.stop_for(:satchel)
+  expect session.use_item(item)
+}
+
+test "an item can be taken back until two and a half seconds are up, to the millisecond" {
+  var session = on_sample_road()
+  use_at(edit session, :net, 13_000)
+  walk_until(edit session, 15_499)
+  expect session.offer() == :net
+  _ = session.advance(1)
+  expect session.offer() is none
+  session.take_back()
+  expect session.journey.is_spent(:net) and session.is_walking()
+}
+
+test "taking back costs five each time, and leaves earlier errands, the road and the sign alone" {
+  var session = on_sample_road()
+  use_at(edit session, :net, 18_000)
+  for second in 19..=24 {
+    use_at(edit session, :horn, second * 1000)
+    walk_until(edit session, second * 1000 + 400)
+    before = copy session
+    for _ in 0..2 { session.take_back() }
+    expect session.road_renown() == before.road_renown() - 5
+    expect session.halt == :satchel and session.recent_deed() is none
+    expect session.journey.used_at_ms.keys() == [:net] and session.journey.stray_count == 0
+    expect session.journey.elapsed_ms == before.journey.elapsed_ms
+    expect session.signposts.age_ms == before.signposts.age_ms
+    session.walk_on()
+    expect session.road_renown() == before.road_renown() - 10 and session.offer() is none
+  }
+}
