@@ -298,5 +298,10 @@ pub fn Session.advance(edit self, step_ms: StepMs) -> Encounter? {
     })
   }
 
-  if @journey.visit is none { none } else { :villager }
+  visit = @journey.visit else return none
+
+  // Finding their item spent, a villager keeps back their news. If the item came back, the hero
+  // would be judged by words that they never heard.
+  if @last_deed?.item == visit.errand.item { @end_offer() }
+  :villager
 }

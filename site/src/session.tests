@@ -93,3 +93,22 @@ test "taking back costs five each time, and leaves earlier errands, the road and
     expect session.road_renown() == before.road_renown() - 10 and session.offer() is none
   }
 }
+
+// The letter is canceled at 0:21, and the apple's errand is changed at 0:27.
+test "an item can't be taken back once its own villager has come too late" {
+  (item, news_ms) = each((Item.letter, 21_000), (Item.apple, 27_000))
+  var session = on_sample_road()
+  use_at(edit session, item, news_ms - each(1, 1000, 2499))
+  walk_until(edit session, news_ms)
+  expect session.recent_deed() is not none and session.offer() is none
+  session.take_back()
+  expect session.journey.is_spent(item)
+}
+
+test "an item that's spent just after its villager's news can be taken back" {
+  (item, news_ms) = each((Item.letter, 21_000), (Item.apple, 27_000))
+  var session = on_sample_road()
+  use_at(edit session, item, news_ms)
+  walk_until(edit session, news_ms + 1000)
+  expect session.offer() == item
+}
