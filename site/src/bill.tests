@@ -1,15 +1,13 @@
-import test_tabs { BrowserTab, css }
-import ./player { final_renown, good_walk, set_out, sort_sign, use_item, walk_using }
+import test_tabs { css }
+import ./player { bill_rows, final_renown, good_walk, set_out, sort_sign, use_item, walk_using }
 
 with test_tabs
-
-fn rows(tab: BrowserTab) -> List<Text> { tab.texts(css(".bill tbody tr")) }
 
 test "a hero who only hears the villagers out is paid for the canceled errand" {
   tab = set_out()
   walk_using(tab, [])
   expect final_renown(tab) == "25 renown · Page"
-  expect rows(tab) == ["25 signs that ran out -25", "1 errand rightly dropped +50"]
+  expect bill_rows(tab) == ["25 signs that ran out -25", "1 errand rightly dropped +50"]
 }
 
 test "the good walk makes a squire" {
@@ -17,7 +15,7 @@ test "the good walk makes a squire" {
   walk_using(tab, good_walk)
   expect tab.texts(css("h1")) == ["You remembered every errand"]
   expect final_renown(tab) == "325 renown · Squire"
-  expect rows(tab)
+  expect bill_rows(tab)
     == ["25 signs that ran out -25", "3 errands done +300", "1 errand rightly dropped +50"]
 }
 
@@ -25,7 +23,7 @@ test "dead errands cost renown, and missed ones aren't billed" {
   tab = set_out()
   walk_using(tab, [(11, "Coin"), (27, "Horn")])
   expect final_renown(tab) == "-125 renown · Page"
-  expect rows(tab) == ["25 signs that ran out -25", "2 errands wrongly done -100"]
+  expect bill_rows(tab) == ["25 signs that ran out -25", "2 errands wrongly done -100"]
 }
 
 test "every row can be on one bill, and a mistimed errand has none" {
@@ -37,7 +35,7 @@ test "every row can be on one bill, and a mistimed errand has none" {
 
   // That took two stops, so these are at 0:21, 0:42 and 1:18.
   walk_using(tab, [(5, "Net"), (12, "Apple"), (24, "Horn")])
-  expect rows(tab) == [
+  expect bill_rows(tab) == [
     "11 right signs +13",
     "1 wrong sign -3",
     "24 signs that ran out -24",

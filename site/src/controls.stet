@@ -4,7 +4,7 @@ import widgets/shortcuts { Command, KeyCaps }
 import ./art/portraits { SatchelPortrait, WatchPortrait }
 import ./game
 
-type Move = left | right | satchel | watch | pause
+type Move = left | right | satchel | watch | pause | take_back
 
 const commands: List<Command<Move>> = [
   Command { id: :left, label: "Left", keys: "left" },
@@ -13,6 +13,7 @@ const commands: List<Command<Move>> = [
   Command { id: :right, label: "Right", keys: "right" },
   Command { id: :watch, label: "Watch", keys: "up" },
   Command { id: :pause, label: "Pause", keys: "escape" },
+  Command { id: :take_back, label: "Take it back", keys: "backspace" },
 ]
 
 var listener = shortcuts.Listener()
@@ -31,6 +32,7 @@ fn make(move: Move) {
     :watch => game.glance_at_watch()
     :pause => game.stop_for(:pause)
     :right => game.choose(:right)
+    :take_back => game.take_back()
   }
 }
 

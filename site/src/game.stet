@@ -29,6 +29,7 @@ pub live conduct = @state.conduct()
 pub live road_renown = @state.road_renown()
 pub live is_watch_out = @state.is_watch_out()
 pub live recent_deed = @state.recent_deed()
+pub live can_take_back = @state.offer() is not none
 live is_walking = @state.is_walking()
 
 pub fn set_out(chosen: Route, friends_renown: Int? = none) {
@@ -44,6 +45,7 @@ pub fn finish_listening() { @state.finish_listening() }
 pub fn glance_at_watch() { @state.glance_at_watch() }
 pub fn stop_for(reason: Halt) { @state.stop_for(reason) }
 pub fn walk_on() { @state.walk_on() }
+pub fn take_back() { @state.take_back() }
 
 pub fn choose(side: Side) {
   mark = @state.choose(side) else return

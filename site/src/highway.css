@@ -10,10 +10,19 @@
 
 .highway > :global(.landscape) { grid-area: 1 / 1; }
 
-.narration {
+.deed {
   grid-area: 1 / 1;
   place-self: end center;
+  display: flex;
+  align-items: center;
+  gap: 0.4rem;
   margin: 0.5rem;
+}
+
+.deed button { flex: none; }
+
+.narration {
+  margin: 0;
   padding: 0.3rem 0.9rem;
   border-radius: 14px;
   background: var(--ink);
@@ -104,7 +113,8 @@ dd { margin: 0; font-size: 1.5rem; font-weight: bold; line-height: 1.1; }
 
 @media (max-height: 440px) {
   .watch { margin-top: 0.5rem; }
-  .narration { margin: 0.2rem; padding-block: 0; }
+  .deed { margin: 0.2rem; }
+  .narration { padding-block: 0; }
 }
 
 .highway :global(.sails) { animation: turn 9s linear infinite; }

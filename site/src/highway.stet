@@ -31,7 +31,12 @@ pub view Highway() {
         <Icon name={icons.pause}/>
       </button>
     </div>
-    <p class="narration" role="status">{@narration}</p>
+    <div class="deed">
+      <p class="narration" role="status">{@narration}</p>
+      if game.can_take_back {
+        <button aria-keyshortcuts="Backspace" on.click={game.take_back()}>"Take it back"</button>
+      }
+    </div>
     <Controls/>
     match game.halt {
       some(:satchel) => <Satchel/>

@@ -37,6 +37,8 @@ pub fn road_renown(tab: BrowserTab) -> Text { tab.texts(css(".tally dd"))[0] }
 
 pub fn final_renown(tab: BrowserTab) -> Text { tab.texts(css(".arrival .renown"))[0] }
 
+pub fn bill_rows(tab: BrowserTab) -> List<Text> { tab.texts(css(".bill tbody tr")) }
+
 // What the last screen says of practice, the best and the friend.
 pub fn standing(tab: BrowserTab) -> List<Text> { tab.texts(css(".standing p")) }
 

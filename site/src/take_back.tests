@@ -1,0 +1,205 @@
+// Taking back an item that was chosen by a slip, on Market Lane no. 9.
+import test_tabs { BrowserTab, css, wait }
+import ./player {
+  bill_rows, final_renown, has_visitor, hear_out, is_on_road, road_renown, roadside, set_out,
+  use_item, walk_to_the_end,
+}
+
+with test_tabs
+
+// A look at the watch would cost renown, so this goes by the dusk, which deepens with each step.
+fn watch_ms(tab: BrowserTab) -> Int {
+  opacity = tab.attribute(css("[fill='url(#dusk)']"), "opacity") else panic("there's no dusk")
+  progress = (opacity.to_float() else panic("the dusk isn't a number")).sqrt()
+  (90_000.0 * progress).round().to_int_clamped(0, 90_000)
+}
+
+// Walks until the watch would say `time`, and hears out every villager up to then.
+fn walk_until(tab: BrowserTab, time: Duration) {
+  while has_visitor(tab) or watch_ms(tab) < time.ms() {
+    if has_visitor(tab) { _ = hear_out(tab) } else { wait(250ms) }
+  }
+
+  expect watch_ms(tab) == time.ms()
+}
+
+fn use_at(tab: BrowserTab, label: Str, time: Duration) {
+  walk_until(tab, time)
+  use_item(tab, label)
+}
+
+fn has_offer(tab: BrowserTab) -> Bool { tab.is_visible("Take it back") }
+
+fn expect_no_offer(tab: BrowserTab) {
+  before = tab.screen()
+  expect not has_offer(tab)
+  tab.press("backspace")
+  expect tab.screen() == before
+}
+
+fn account(tab: BrowserTab, entry: Int) -> List<Text> {
+  tab.texts(css(".logbook li:nth-child({entry}) :is(.outcome, .account)"))
+}
+
+test "a slip that's taken back costs five, and every errand can still be done" {
+  tab = set_out()
+  use_at(tab, "Apple", 24s)
+  walk_until(tab, 24.5s)
+  expect road_renown(tab) == "-7"
+  expect tab.texts(css(".narration")) == ["You feed the apple to the black goat."]
+  tab.click("Take it back")
+  expect road_renown(tab) == "-12" and tab.count(css(".narration:empty")) == 1
+  expect not has_offer(tab) and tab.is_enabled("Apple")
+  tab.click("Net")
+  use_at(tab, "Apple", 42s)
+  use_at(tab, "Horn", 66s)
+  walk_to_the_end(tab)
+  expect tab.texts(css("h1")) == ["You remembered every errand"]
+  expect final_renown(tab) == "320 renown · Squire"
+  expect bill_rows(tab) == [
+    "25 signs that ran out -25",
+    "1 satchel closed with nothing spent -5",
+    "3 errands done +300",
+    "1 errand rightly dropped +50",
+  ]
+  expect account(tab, 3) == ["Done", "You did it at 0:42, right on cue."]
+  expect tab.texts(css(".figures"))
+    == ["You sorted 0 of 25 signs, with a best streak of 0, and took 0 looks at your watch."]
+}
+
+test "a canceled errand that's taken back by Backspace is rightly dropped" {
+  tab = set_out()
+  use_at(tab, "Coin", 33s)
+  walk_until(tab, 34s)
+  tab.press("backspace")
+  tab.click("Nothing, walk on")
+  walk_to_the_end(tab)
+  expect account(tab, 2) == ["Rightly dropped", "It was canceled at 0:27. You left it alone."]
+  expect tab.count(css(".dead li")) == 0 and tab.has_text(css(".dead"), "None.")
+  expect final_renown(tab) == "15 renown · Page"
+  expect bill_rows(tab) == [
+    "25 signs that ran out -25",
+    "2 satchels closed with nothing spent -10",
+    "1 errand rightly dropped +50",
+  ]
+}
+
+test "a right use that's taken back is missed, unless the item is chosen again" {
+  (choice, outcome, story, renown) = each(
+    ("Nothing, walk on", "Missed", "You walked past its chance, from 0:42 to 0:44.", 15),
+    ("Apple", "Done", "You did it at 0:43, right on cue.", 120),
+  )
+  tab = set_out()
+  use_at(tab, "Apple", 42s)
+  walk_until(tab, 43s)
+  tab.click("Take it back")
+  tab.click(choice)
+  walk_to_the_end(tab)
+  expect account(tab, 3) == [outcome, story] and final_renown(tab) == "{renown} renown · Page"
+}
+
+test "the satchel opens again where the hero now stands" {
+  tab = set_out()
+  use_at(tab, "Apple", 44s)
+  walk_until(tab, 45s)
+  tab.press("backspace")
+  expect tab.texts(css(".here")) == ["You stop by {roadside(tab)}."] and watch_ms(tab) == 45_000
+  tab.click("Apple")
+  walk_to_the_end(tab)
+  expect account(tab, 3)[0] == "Mistimed" and account(tab, 3)[1].starts_with("You did it at 0:45")
+}
+
+test "the offer ends with the line, after two and a half seconds" {
+  tab = set_out()
+  use_at(tab, "Apple", 42s)
+  walk_until(tab, 44.25s)
+  expect has_offer(tab)
+  wait(250ms)
+  expect_no_offer(tab)
+  walk_to_the_end(tab)
+  expect final_renown(tab) == "125 renown · Page"
+}
+
+test "a pause hides the offer, and its time stands still" {
+  tab = set_out()
+  use_at(tab, "Apple", 42s)
+  walk_until(tab, 43s)
+  tab.click("Pause")
+  wait(10s)
+  expect_no_offer(tab)
+  tab.click("Walk on")
+  expect has_offer(tab)
+  walk_until(tab, 44.25s)
+  expect has_offer(tab)
+  wait(250ms)
+  expect_no_offer(tab)
+}
+
+test "another item's villager hides the offer, and its time stands still" {
+  tab = set_out()
+  use_at(tab, "Net", 26s)
+  wait(10s)
+  expect tab.is_visible("Reeve Tallow")
+  expect_no_offer(tab)
+  _ = hear_out(tab)
+  expect has_offer(tab)
+  walk_until(tab, 28.25s)
+  expect has_offer(tab)
+  wait(250ms)
+  expect_no_offer(tab)
+}
+
+test "once its villager has said that what's done is done, the item stays spent" {
+  (label, time, entry, ending) = each(
+    ("Coin", 26s, 2, "Reeve Tallow came at 0:27, too late to cancel it."),
+    ("Horn", 50s, 4, "Watchman Odo came at 0:51, too late to change it."),
+  )
+  tab = set_out()
+  use_at(tab, label, time)
+  expect has_offer(tab)
+  wait(2s)
+  expect hear_out(tab).ends_with("What’s done is done.")
+  expect_no_offer(tab)
+  walk_to_the_end(tab)
+  expect account(tab, entry)[0] == "Mistimed" and account(tab, entry)[1].ends_with(ending)
+}
+
+test "a villager gives their news if the item was taken back before they came" {
+  tab = set_out()
+  use_at(tab, "Horn", 50s)
+  walk_until(tab, 50.75s)
+  tab.press("backspace")
+  tab.click("Nothing, walk on")
+  wait(1s)
+  expect hear_out(tab) == "Instead, blow the horn in 15 seconds, at 1:06."
+}
+
+test "there's no offer before an item is spent, for one that's put back, or after the satchel" {
+  tab = set_out()
+  expect_no_offer(tab)
+  use_at(tab, "Kite", 6s)
+  expect tab.is_visible("Nobody has asked about the kite, so you put it back.")
+  expect road_renown(tab) == "-6"
+  expect_no_offer(tab)
+  use_at(tab, "Net", 15s)
+  walk_until(tab, 15.5s)
+  expect has_offer(tab)
+  tab.click("Satchel")
+  expect_no_offer(tab)
+  tab.click("Nothing, walk on")
+  expect_no_offer(tab)
+  tab.click("Satchel")
+  expect tab.is_disabled("Net")
+}
+
+test "the offer ends at the castle, and the next road begins without one" {
+  tab = set_out()
+  use_at(tab, "Net", 89s)
+  expect has_offer(tab)
+  walk_to_the_end(tab)
+  expect_no_offer(tab)
+  expect account(tab, 1)[0] == "Mistimed" and final_renown(tab) == "25 renown · Page"
+  tab.click("Walk a new road")
+  expect is_on_road(tab)
+  expect_no_offer(tab)
+}
