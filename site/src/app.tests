@@ -1,5 +1,5 @@
-import test_tabs { BrowserTab, css, open_tab, wait }
-import ./player { has_visitor, hear_out, hold, set_out }
+import test_tabs { css, open_tab, wait }
+import ./player { has_visitor, hear_out, hold, is_in_window, set_out }
 
 with test_tabs
 
@@ -39,15 +39,6 @@ test "the title screen explains points and ranks" {
   expect tab.has_text(
     css(".scoring"),
     "Squire from 50, Knight from 90, Hero from 110, and otherwise Page.",
-  )
-}
-
-fn is_in_window(tab: BrowserTab, target: Str, width: Int, height: Int) -> Bool {
-  tab.bounding_boxes(target).all(
-    box => box.x >= 0.0
-      and box.x + box.width <= F64(width)
-      and box.y >= 0.0
-      and box.y + box.height <= F64(height)
   )
 }
 

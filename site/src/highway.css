@@ -14,12 +14,12 @@
   grid-area: 1 / 1;
   place-self: end center;
   display: flex;
-  align-items: center;
+  align-items: end;
   gap: 0.4rem;
   margin: 0.5rem;
 }
 
-.deed button { flex: none; }
+.deed button { flex: none; margin-bottom: 4px; padding: 0 0.7rem; font-size: 0.95rem; }
 
 .narration {
   margin: 0;
@@ -111,9 +111,26 @@ dd { margin: 0; font-size: 1.5rem; font-weight: bold; line-height: 1.1; }
   .watch :global(svg) { width: 2rem; }
 }
 
+/* The line and its button stay below the sign and the creature, where a phone has little room. */
+@media (max-width: 680px) {
+  .deed:has(button) .narration { padding-inline: 0.6rem; font-size: 0.85rem; line-height: 1.2; }
+}
+
+@media (max-width: 440px) {
+  .deed button { width: 5.2rem; padding: 0 0.3rem; font-size: 0.85rem; line-height: 1.15; white-space: normal; }
+}
+
+/* A low window has no room below the creature, so a longer line moves the button out past it. */
+@media (max-height: 640px) {
+  .deed:has(button) { min-width: min(90vh + 12rem, 100% - 1rem); }
+  .narration { flex: 1; }
+}
+
 @media (max-height: 440px) {
   .watch { margin-top: 0.5rem; }
   .deed { margin: 0.2rem; }
+  .deed:has(button) { margin-bottom: 0.1rem; }
+  .deed button { min-height: min(2.75rem, 13vh); }
   .narration { padding-block: 0; }
 }
 

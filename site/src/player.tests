@@ -33,6 +33,15 @@ pub fn roadside(tab: BrowserTab) -> Text {
   tab.attribute(css(".highway .roadside"), "aria-label") else panic("the scene has no name")
 }
 
+pub fn is_in_window(tab: BrowserTab, target: Str, width: Int, height: Int) -> Bool {
+  tab.bounding_boxes(target).all(
+    box => box.x >= 0.0
+      and box.x + box.width <= F64(width)
+      and box.y >= 0.0
+      and box.y + box.height <= F64(height)
+  )
+}
+
 pub fn road_renown(tab: BrowserTab) -> Text { tab.texts(css(".tally dd"))[0] }
 
 pub fn final_renown(tab: BrowserTab) -> Text { tab.texts(css(".arrival .renown"))[0] }

@@ -1,8 +1,9 @@
 // Taking back an item that was chosen by a slip, on Market Lane no. 9.
 import test_tabs { BrowserTab, css, wait }
+import ./layout { any_overlap, windows }
 import ./player {
-  bill_rows, final_renown, has_visitor, hear_out, is_on_road, road_renown, roadside, set_out,
-  use_item, walk_to_the_end,
+  bill_rows, final_renown, has_visitor, hear_out, is_in_window, is_on_road, pass_stops, road_renown,
+  roadside, set_out, use_item, walk_to_the_end,
 }
 
 with test_tabs
@@ -202,4 +203,40 @@ test "the offer ends at the castle, and the next road begins without one" {
   tab.click("Walk a new road")
   expect is_on_road(tab)
   expect_no_offer(tab)
+}
+
+// The windows in which the line or its button is cut off, or covers something that's needed.
+fn crowded_windows(tab: BrowserTab) -> List<(Int, Int)> {
+  expect has_offer(tab)
+  windows.filter(((width, height)) => {
+    tab.resize(width, height)
+    needed = tab.bounding_boxes(css(".signpost, .caption, .roadside .coat, .controls"))
+    any_overlap(tab.bounding_boxes(css(".deed > *")), needed)
+      or not is_in_window(tab, css(".deed > *"), width, height)
+      or tab.overflows_horizontally(css(".narration"))
+      or tab.overflows_horizontally(css(".deed button"))
+  })
+}
+
+test "in no window does the offer cover the sign, the creature or the road's buttons" {
+  set_time_limit(120s)
+  tab = set_out()
+  tab.set_reduced_motion(true)
+  use_at(tab, "Net", 24s)
+  expect crowded_windows(tab) == []
+}
+
+test "the longest and the shortest line fit too, with the creature near on either side" {
+  set_time_limit(120s)
+  (code, stops, label, line) = each(
+    ("quest-168", 1, "Letter", "You deliver the letter to the stripe-roofed cottage."),
+    ("quest-1", 2, "Kite", "You fly the kite."),
+  )
+  tab = set_out(code)
+  tab.set_reduced_motion(true)
+  pass_stops(tab, stops)
+  wait(2500ms)
+  use_item(tab, label)
+  expect tab.is_visible(line)
+  expect crowded_windows(tab) == []
 }
