@@ -24,6 +24,13 @@ test "the title screen doesn't promise that a hero may be three seconds late" {
   expect open_tab("/").has_text(css(".how-to"), "less than 3 seconds early or late")
 }
 
+test "the title screen says how to take an item back, and what it costs" {
+  expect open_tab("/").has_text(
+    css(".how-to"),
+    "for a moment Backspace or “Take it back” undoes a slip, for 5 renown.",
+  )
+}
+
 test "the title screen explains points and ranks" {
   tab = open_tab("/")
   expect tab.texts(css(".prices li")) == [

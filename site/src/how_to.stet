@@ -23,7 +23,8 @@ pub view HowTo() {
         <h3>"Catch the moment"</h3>
         <p>
           "Nothing will tell you when it has come. Open your satchel with " <kbd>"Space"</kbd>
-          " and use the right thing. You get one try."
+          " and use the right thing. You get one try, but for a moment " <kbd>"Backspace"</kbd>
+          " or “Take it back” undoes a slip, for {-Reason.idle_satchel.points} renown."
         </p>
       </li>
       <li>
