@@ -63,6 +63,11 @@ dd { margin: 0; font-size: 1.9rem; font-weight: bold; line-height: 1.1; }
   .choices button { padding-inline: 0.6rem; font-size: 0.9rem; }
 }
 
+/* A narrow window has no room beside “Take it back”, so the buttons stay above where that was too. */
+@media (max-width: 540px) {
+  .arrival { height: clamp(11rem, 100svh - 10rem, 24rem); }
+}
+
 /* A phone that's held sideways has room for one line of verdict above the renown. */
 @media (max-height: 440px) {
   h1 { font-size: clamp(1.1rem, 3.5vw, 1.8rem); }

@@ -112,17 +112,14 @@ dd { margin: 0; font-size: 1.5rem; font-weight: bold; line-height: 1.1; }
 }
 
 /* The line and its button stay below the sign and the creature, where a phone has little room. */
-@media (max-width: 680px) {
+@media (max-width: 740px) {
   .deed:has(button) .narration { padding-inline: 0.6rem; font-size: 0.85rem; line-height: 1.2; }
-}
-
-@media (max-width: 440px) {
   .deed button { width: 5.2rem; padding: 0 0.3rem; font-size: 0.85rem; line-height: 1.15; white-space: normal; }
 }
 
-/* A low window has no room below the creature, so a longer line moves the button out past it. */
+/* A low window has the button out at the side, past the creature and the last screen's buttons. */
 @media (max-height: 640px) {
-  .deed:has(button) { min-width: min(90vh + 12rem, 100% - 1rem); }
+  .deed:has(button) { width: min(48rem, 100% - 1rem); }
   .narration { flex: 1; }
 }
 

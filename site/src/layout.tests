@@ -1,10 +1,10 @@
 // Where things fall in windows of different sizes. These run in Chromium, on a road of two stops.
 import test_tabs { BoundingBox, css, wait }
 import ./atlas { Atlas }
-import ./errand { Errand }
-import ./player { set_out, use_item, walk_to_the_end }
+import ./errand { Errand, Wish }
+import ./player { pass_stops, set_out, use_item, walk_to_the_end }
 import ./route { Route }
-import ./samples { scene_of }
+import ./samples { one_stop, plain_scene, scene_of }
 import ./scene { Scene }
 
 with test_tabs
@@ -12,10 +12,13 @@ with Atlas = ShortAtlas {}
 
 data ShortAtlas {}
 
-// The tower is the tallest landmark.
+// The tower is the tallest landmark. Only road no. 1 has an errand.
 ShortAtlas is Atlas {
-  fn look_up(self, _route: Route) -> (List<Scene>, List<Errand>) {
-    (List.filled(2, scene_of(:white, :goose, :red, :tower)), [])
+  fn look_up(self, route: Route) -> (List<Scene>, List<Errand>) {
+    tower = scene_of(:white, :goose, :red, :tower)
+    if route.number != 1 { return (List.filled(2, tower), []) }
+    wish = Wish { told_at: 1, cue: :place(tower.place), chance: one_stop(1) }
+    ([plain_scene, tower], [Errand { item: :letter, first: wish }])
   }
 }
 
@@ -50,6 +53,25 @@ test "in no window does a button that leaves the report come up where one of the
   choices = tab.bounding_boxes(css(".choices button"))
   expect not any_overlap(choices, road_buttons)
   expect not any_overlap(choices, tab.bounding_boxes(css("h1, .renown")))
+}
+
+test "in no window does a button that leaves the report come up where “Take it back” was" {
+  set_time_limit(120s)
+  tab = set_out("stroll-1")
+  pass_stops(tab, 1)
+  use_item(tab, "Letter")
+  offers = windows.map(((width, height)) => {
+    tab.resize(width, height)
+    (width, height, tab.bounding_box("Take it back"))
+  })
+
+  walk_to_the_end(tab)
+  unsafe = offers.filter(((width, height, offer)) => {
+    tab.resize(width, height)
+    any_overlap(tab.bounding_boxes(css(".choices button")), [offer])
+  })
+
+  expect unsafe == []
 }
 
 test "on a small phone that's held sideways, the watch doesn't hide a sign's miles" {
