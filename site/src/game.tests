@@ -82,3 +82,29 @@ test "random clicks and keys never break the page" {
   for _ in 0..3 { _ = next_stop(tab) }
   tab.run_random_steps(80)
 }
+
+test "a hero who spends and takes back every item at every stop loses just five each time" {
+  set_time_limit(5m)
+  tab = player.set_out("quest-999")
+  var asked = List<Text>(), slips = 0
+  while is_on_road(tab) {
+    if not asked.is_empty() {
+      tab.click("Satchel")
+      for label in asked {
+        tab.click(label)
+        tab.press("backspace")
+      }
+
+      tab.click("Nothing, walk on")
+      slips += asked.size + 1
+    }
+
+    said = next_stop(tab) else continue
+    item = Item.all.first_where(item => said.contains(item.name)) else panic("no item is named")
+    if not asked.has(item.label) { asked.push(item.label) }
+  }
+
+  expect asked.size == 12 and tab.texts(css(".outcomes dd")) == ["0", "9", "0", "3", "0"]
+  expect player.bill_rows(tab)[1..]
+    == ["{slips} satchels closed with nothing spent {-5 * slips}", "3 errands rightly dropped +150"]
+}

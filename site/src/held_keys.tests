@@ -1,6 +1,6 @@
 // Wherever the player is on the road, holding a key does just what tapping it would have done.
 import test_tabs { BrowserTab, css, wait }
-import ./player { hold, set_out }
+import ./player { hold, pass_stops, set_out, use_item }
 
 with test_tabs
 
@@ -12,10 +12,11 @@ type Situation =
   | paused
   | villager_arriving
   | villager_heard
+  | on_offer
 
 const situations: List<Situation> = [
   :walking, :on_button("Right"), :on_button("Satchel"), :on_button("Pause"), :in_satchel, :on_item,
-  :paused, :villager_arriving, :villager_heard,
+  :paused, :villager_arriving, :villager_heard, :on_offer,
 ]
 
 // The scenery is left out, since Space presses a button only when it's let go, a second later.
@@ -32,6 +33,11 @@ fn shown_after(situation: Situation, act: fn(BrowserTab)) -> List<Text> {
     :paused => tab.click("Pause")
     :villager_arriving => wait(3300ms)
     :villager_heard => wait(5s)
+    :on_offer => {
+      pass_stops(tab, 1)
+      use_item(tab, "Net")
+      tab.focus("Take it back")
+    }
   }
 
   act(tab)
@@ -43,7 +49,7 @@ fn shown_after(situation: Situation, act: fn(BrowserTab)) -> List<Text> {
 test "a key that's held down counts once" {
   set_time_limit(120s)
   situation = each(situations)
-  key = each("space", "enter", "escape", "right", "down")
+  key = each("space", "enter", "escape", "right", "down", "backspace")
   tapped = shown_after(situation, tab => {
     tab.press(key)
     wait(1s)

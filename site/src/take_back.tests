@@ -205,6 +205,42 @@ test "the offer ends at the castle, and the next road begins without one" {
   expect_no_offer(tab)
 }
 
+test "the log is written and drawn as if the uses that were taken back had never been" {
+  set_time_limit(120s)
+  logs = [true, false].map(has_slips => {
+    tab = set_out()
+    for (label, time) in [("Coin", 20s), ("Net", 26s), ("Coin", 33s), ("Horn", 78s)] {
+      if not has_slips { break }
+      use_at(tab, label, time)
+      walk_until(tab, time + 2s)
+      tab.press("backspace")
+      tab.click("Nothing, walk on")
+    }
+
+    walk_to_the_end(tab)
+    expect tab.count(css(".logbook .used")) == 0
+    log = tab.texts(css("h1, .this-journey, .dead, .logbook"))
+    tab.close()
+    log
+  })
+
+  expect logs[0] == logs[1]
+}
+
+test "in a real browser, a tap leaves the satchel open, and the keys still work afterward" {
+  set_time_limit(120s)
+  tab = set_out()
+  tab.resize(320, 568)
+  use_at(tab, "Net", 3s)
+  tab.point_at("Take it back", 20.0, 20.0)
+  tab.pointer_down()
+  tab.pointer_up()
+  expect tab.is_focused("Nothing, walk on") and road_renown(tab) == "-6"
+  tab.press("n")
+  tab.press("backspace")
+  expect tab.is_enabled("Net") and road_renown(tab) == "-11"
+}
+
 // The windows in which the line or its button is cut off, or covers something that's needed.
 fn crowded_windows(tab: BrowserTab) -> List<(Int, Int)> {
   expect has_offer(tab)
