@@ -19,7 +19,7 @@ only been tried in Chromium.
 |-|-|
 | ← → | Sorts a sign: take the shorter way, trust the word over the shape, and disbelieve goblins |
 | Space or ↓ | Opens the satchel. Pick an item, or type its first letter, to run an errand |
-| Backspace | Takes back the item that you've just spent |
+| Backspace | Takes back the item that you've just spent, for a moment |
 | ↑ | Shows your watch for a moment |
 | Escape | Pauses, and hides the sign and the roadside |
 
@@ -109,8 +109,8 @@ These are proved, for calls that return. Most are stated in promises.stet, sessi
 and ledger.stet.
 
 - **Every live errand gets exactly one proper chance.** It comes after the villager's last word and
-  before the road ends, and the errand is done just when its item is used in it. No other well
-  comes before "the next well". A try that's spent too soon forfeits the chance.
+  before the road ends, and the errand is done just when its item is used in it and stays spent. No
+  other well comes before "the next well". A try that's spent too soon, and kept, forfeits the chance.
 - **Two chances never overlap,** counting those of dead wordings too.
 - **A decoy differs in at least one stated detail,** and so does every scene but the chance itself.
 - **Each request ends in exactly one of the five categories.** Nobody is blamed for leaving a
@@ -122,7 +122,16 @@ and ledger.stet.
 - **Nobody is judged by a wording that they didn't hear,** and the errand that a card is drawn from has
   no such wording. That none shows in the card's words, picture or timeline is only tested.
 - **The item that's chosen is the one that's spent,** at that moment, if anyone has asked about it. It
-  changes no other errand, and a second try changes nothing.
+  changes no other errand, and a second try changes nothing while it's spent.
+- **A use that's taken back leaves no mark.** Spending an item changes nothing in the journey but that
+  use, walking on spreads it to nothing else, and taking back removes just that. The categories and the
+  cards are worked out from the journey alone. How the cards are then written is only tested.
+- **Taking back costs exactly 5,** whatever the item and the moment, as a satchel closed with nothing
+  spent. It opens the satchel, isn't a grab, and leaves the road, the watch and the signs alone. With no
+  offer, it does nothing.
+- **Each item that's spent is offered back,** while the hero walks and for 2.5 seconds on the watch. Only
+  the satchel, the journey's end or that item's own villager ends the offer sooner, and no item comes
+  back once its villager has found it spent. The button and the key are only tested.
 - **No villager turns up again within a stop,** which would be a reminder.
 - **The road, the watch and the signs stand still** for the satchel, a pause or a villager.
 - **A journey reaches the castle just once,** and one that's given up never does. No other journey's
@@ -171,8 +180,9 @@ These are only tested:
   from nothing but the page's words, and gets every errand right.
 - That each animal, landmark and item is drawn as itself, with the right coat or roof. A test knows each
   by one feature, or by its color in the source. How those look when painted was checked by eye.
-- That a held key counts once. And in sixteen sizes of window, that nothing covers the sign, and that a
-  tap meant for the road can't leave the report.
+- That a held key counts once. And in sixteen sizes of window, that nothing covers the sign, that the
+  offer covers neither the creature nor the road's buttons, and that a tap meant for the road or for
+  "Take it back" can't leave the report.
 - That the page shows no log, and no hint that gets past the compiler's check. Two roads with the
   same scenes and different errands must have the same text and notes at each frame, at four frames a
   second. They must have the same drawings in the middle of each stop, and at each frame of one
@@ -196,6 +206,6 @@ It's all in site/src.
 
 The page uses Stet's look, icons, dialogs and shortcuts, and extra/data_table for the bill. It
 leaves out a part in two places where one might have fit. A toast stays above a dialog, where it hid
-part of the satchel on a phone, so the line that says what the hero did is part of the road's
-screen. And the final log is a list of illustrated cards with nothing to sort or filter, so it isn't
-a table.
+part of the satchel on a phone, and its time doesn't stop with the road. So the line that says what
+the hero did, with its button, is part of the road's screen. And the final log is a list of
+illustrated cards with nothing to sort or filter, so it isn't a table.

@@ -148,12 +148,28 @@ pub fn Journey.use_item(edit self, item: Item) -> Reply {
   :used
 }
 
+// Whether the item's villager has already come back, and found it spent.
+pub spec fn Journey.was_found_spent(self, item: Item) -> Bool {
+  any errand in @road.errands() {
+    errand.item == item
+      and @used_at_ms.get(item) is some(ms)
+      and errand.twist_at() is some(stop)
+      and ms < stop * stop_ms <= @elapsed_ms
+  }
+}
+
+// Whether this is the other journey in all respects, except that the item was never used.
+pub spec fn Journey.is_without_use(self, other: Journey, item: Item) -> Bool {
+  identical(self, Journey { ..other, used_at_ms: @used_at_ms }) and every each_item: Item {
+    @used_at_ms.get(each_item)
+      == if each_item == item { none } else { other.used_at_ms.get(each_item) }
+  }
+}
+
 // The item is back in the satchel, as if it had never been used.
 pub fn Journey.take_back(edit self, item: Item) {
-  claim identical(self, Journey { ..old self, used_at_ms: @used_at_ms })
-  claim every other: Item {
-    @used_at_ms.get(other) == if other == item { none } else { old @used_at_ms.get(other) }
-  }
+  proved require not @was_found_spent(item)
+  claim @is_without_use(old self, item)
 
   @used_at_ms.swap_remove(item)
 }

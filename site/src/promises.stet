@@ -1,8 +1,8 @@
 // What a player can count on, for any road and any way of playing it. These are only for the
 // prover.
 import ./cue { wrong_details }
-import ./errand { Errand, Outcome, Span, Wish }
-import ./journey { Journey }
+import ./errand { Errand, Item, Outcome, Span, Wish }
+import ./journey { Journey, StepMs }
 import ./report { errands_that_ended }
 import ./road { Road, Visit }
 import ./scene { stop_ms }
@@ -132,4 +132,38 @@ pub proof fn exactly_one_category(journey: Journey) {
 pub proof fn judged_by_what_shows(journey: Journey, errand: Errand) {
   require journey.used_at_ms.get(errand.item) == journey.elapsed_ms
   claim journey.outcome(errand) == errand.outcome_if_run(journey.stop(), journey.scene())
+}
+
+spec fn after_step(journey: Journey, step: StepMs) -> Journey {
+  var after = journey
+  after.walk(step)
+  after.finish_listening()
+  after
+}
+
+spec fn after_walking(journey: Journey, steps: [StepMs]) -> Journey {
+  step = steps.first() else return journey
+  after_walking(after_step(journey, step), steps[1..])
+}
+
+// Take two heroes, of whom one spent an item and the other didn't. Session.use_item changes just
+// that, it's still all that sets them apart however far they walk, and Session.take_back removes
+// just that. So both get the same categories and the same cards.
+pub proof fn a_use_leaves_no_other_mark(
+  steady: Journey,
+  slipped: Journey,
+  item: Item,
+  steps: [StepMs],
+) {
+  require steady.is_without_use(slipped, item)
+  claim after_walking(steady, steps).is_without_use(after_walking(slipped, steps), item)
+
+  if steps.first() is some(step) {
+    a_use_leaves_no_other_mark(
+      after_step(steady, step),
+      after_step(slipped, step),
+      item,
+      steps[1..],
+    )
+  }
 }

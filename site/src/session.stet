@@ -77,6 +77,20 @@ pub type Session {
       and @is_first_walk == old @is_first_walk
       and @to_beat == old @to_beat
   }
+  // What can be taken back is the deed that the line tells of, and no villager has answered it.
+  claim if @last_deed is some(deed) and deed.can_take_back {
+    @journey.used_at_ms.get(deed.item) == deed.at_ms and not @journey.was_found_spent(deed.item)
+  }
+  // Nothing else makes an offer or ends one. A pause and a villager only hide it.
+  claim every method except [set_out, stop_for, use_item, take_back, advance] {
+    @last_deed == old @last_deed
+  }
+  // Nobody gets an item back from a villager who said that it was too late, and kept their news.
+  claim every method except [set_out] {
+    every item: Item {
+      if old @journey.was_found_spent(item) { @journey.was_found_spent(item) }
+    }
+  }
   // A pause and a villager are free. Each of these methods says what it does to the renown.
   claim every method except [
     set_out,
@@ -111,12 +125,17 @@ pub fn Session.recent_deed(self) -> Deed? {
 
 // The item that the player is being offered back.
 pub fn Session.offer(self) -> Item? {
+  claim every item: Item {
+    (result == item)
+      == (@is_walking()
+        and @last_deed is some(deed)
+        and deed.item == item
+        and deed.can_take_back
+        and @journey.elapsed_ms - deed.at_ms < 2500)
+  }
+
   deed = try @recent_deed()
   if deed.can_take_back and @is_walking() { deed.item } else { none }
-}
-
-fn Session.end_offer(edit self) {
-  if edit @last_deed is some(deed) { deed.can_take_back = false }
 }
 
 pub fn Session.set_out(
@@ -190,7 +209,7 @@ pub fn Session.stop_for(edit self, reason: Halt) {
 
   if not @is_walking() { return }
   @halt = reason
-  if reason == :satchel { @end_offer() }
+  if reason == :satchel and edit @last_deed is some(deed) { deed.can_take_back = false }
 }
 
 pub fn Session.walk_on(edit self) {
@@ -221,6 +240,12 @@ pub fn Session.use_item(edit self, item: Item) -> Bool {
       }
   }
 
+  // It's offered back, unless it was only put back, and there's nothing else to undo.
+  claim if result and was_asked { (old @journey).is_without_use(@journey, item) }
+  claim if result {
+    @offer() == if was_asked { some(item) } else { none }
+  }
+
   // Spending an item is free, whether or not it was the moment for it.
   claim @road_renown() == old @road_renown() - if result and not was_asked { 5 } else { 0 }
 
@@ -247,6 +272,21 @@ pub fn Session.use_item(edit self, item: Item) -> Bool {
 
 // Undoes a slip of the thumb. The satchel opens again where the hero now stands.
 pub fn Session.take_back(edit self) {
+  spec offer = old @offer()
+  claim if offer is none { identical(self, old self) }
+  claim if offer is not none { @halt == :satchel and @last_deed is none }
+
+  // It costs five, whatever the item and the moment, as a satchel closed with nothing spent.
+  claim if offer is not none {
+    @road_renown() == old @road_renown() - 5
+      and @conduct() == Conduct { ..old @conduct(), idle_satchels: @idle_satchel_count }
+      and identical(@signposts, old @signposts)
+      and @glance_ends_ms == old @glance_ends_ms
+  }
+
+  // The cards are drawn from the journey, which loses that use and is otherwise the same.
+  claim if offer is some(item) { @journey.is_without_use(old @journey, item) }
+
   item = @offer() else return
   @journey.take_back(item)
   @idle_satchel_count += 1
@@ -275,6 +315,15 @@ pub fn Session.advance(edit self, step_ms: StepMs) -> Encounter? {
     and old @signposts.age_ms + step_ms >= old @signposts.patience_ms()
   claim @road_renown() == old @road_renown() - if runs_out { 1 } else { 0 }
 
+  // The only villager who ends an offer is its item's own.
+  claim if old @last_deed is some(deed)
+      and was_walking
+      and @journey.visit?.errand.item == deed.item {
+    @last_deed == Deed { ..deed, can_take_back: false }
+  } else {
+    @last_deed == old @last_deed
+  }
+
   // Just the step that ends the journey reports it, and with that journey's figures.
   claim (result is some(:castle(_))) == (@journey.is_over() and not old @journey.is_over())
   claim if result is some(:castle(walk)) {
@@ -302,6 +351,6 @@ pub fn Session.advance(edit self, step_ms: StepMs) -> Encounter? {
 
   // Finding their item spent, a villager keeps back their news. If the item came back, the hero
   // would be judged by words that they never heard.
-  if @last_deed?.item == visit.errand.item { @end_offer() }
+  if edit @last_deed is some(deed) and deed.item == visit.errand.item { deed.can_take_back = false }
   :villager
 }
