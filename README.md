@@ -105,57 +105,73 @@ The ticket left these open:
 
 ## The rules that it keeps
 
-These are proved, for calls that return. Most are stated in promises.stet, session.stet, renown.stet
-and ledger.stet.
+These are proved, unless the code panics or never ends. Most are stated in promises.stet, session.stet,
+renown.stet and ledger.stet.
+
+**The proofs are about the game's rules, and not the page around them.** That each key and button makes
+the right move, and that the words, pictures and figures on the screen are the rules' own, is only tested.
+
+Errands:
 
 - **Every live errand gets exactly one proper chance.** It comes after the villager's last word and
-  before the road ends, and the errand is done just when its item is used in it and stays spent. No
-  other well comes before "the next well". A try that's spent too soon, and kept, forfeits the chance.
-- **Two chances never overlap,** counting those of dead wordings too.
-- **A decoy differs in at least one stated detail,** and so does every scene but the chance itself.
+  before the road ends. The errand is done if its item is spent then and isn't taken back, and in no
+  other way. No other well comes before "the next well".
+- **Two chances never overlap,** counting those of canceled and changed requests too.
+- **A decoy differs from the request in at least one stated detail.** So does every other scene, apart
+  from the chance itself.
 - **Each request ends in exactly one of the five categories.** Nobody is blamed for leaving a
   canceled errand, praised for running one, or marked "wrongly done" before hearing the news.
-- **A step along the road skips no scene and no villager.** Every request, cancellation and change has
-  its villager, who stays until they're sent away. Which presses do that is only tested.
-- **No villager asks for an errand to be done, or left undone, once its item is spent.** They come too
-  late just then, and otherwise give their news. The words and pictures for that are only tested.
-- **Nobody is judged by a wording that they didn't hear,** and the errand that a card is drawn from has
-  no such wording. That none shows in the card's words, picture or timeline is only tested.
-- **The item that's chosen is the one that's spent,** at that moment, if anyone has asked about it. It
-  changes no other errand, and a second try changes nothing while it's spent.
-- **A use that's taken back leaves no mark.** Spending an item changes nothing in the journey but that
-  use, walking on spreads it to nothing else, and taking back removes just that. The categories and the
-  cards are worked out from the journey alone. How the cards are then written is only tested.
-- **Taking back costs exactly 5,** whatever the item and the moment, as a satchel closed with nothing
-  spent. It opens the satchel, isn't a grab, and leaves the road, the watch and the signs alone. With no
-  offer, it does nothing.
-- **Each item that's spent is offered back,** while the hero walks and for 2.5 seconds on the watch. Only
-  the satchel, the journey's end or that item's own villager ends the offer sooner, and no item comes
-  back once its villager has found it spent. The button and the key are only tested.
-- **No villager turns up again within a stop,** which would be a reminder.
-- **The road, the watch and the signs stand still** for the satchel, a pause or a villager.
-- **A journey reaches the castle just once,** and one that's given up never does. No other journey's
-  figures are handed to the totals. That the page then adds and saves them, and only once, is tested.
-- **The stops that are listed as an errand's look-alikes** are just those with a decoy for the wording
-  in force, before its chance. The errand couldn't have been done at any of them.
-- **The comparison counts** just the live errands of each way, and picks the ways with the best share.
-  Which way a request belongs to is only tested.
-- **On the road, renown never gives away a chance, or how an errand went.** It starts at 0 and moves
-  just by the table's first five rows. Spending an item is free at any moment, and a step costs only a
-  sign that runs out. That the page shows that figure is only tested.
-- **The bill adds up exactly to the renown,** which is what the road counted and each request's pay,
-  once, by its category. It has one row for each thing that happened, and the rank is as given above.
-  How those are written on the page is only tested.
-- **A record counts a road at most once, and its bests never fall,** in whatever order walks begin and
-  end. Practice changes nothing in it, and any other walk is added, and is the best if it's the first or
-  strictly higher. No walk begins until its road is known. That two tabs both work on the newest saved
-  record, and that only "Forget my journeys" starts a new one, is only tested.
-- **The roads that the page picks from** aren't known, until all of that length are. Then they're all but
-  the last walk's number. The draw from them is only tested.
+- **The item that you choose is the one that's spent,** at that moment, if anyone has asked about it. No
+  other errand is affected, and an item that's spent can't be used again.
 
 The first three hold because every road is checked when it's made, by a check that's proved to accept
 just the fair ones. The planner that proposes roads isn't proved, and panics if it finds none. A test
 plans all 2,997 roads that the page offers.
+
+The road and its villagers:
+
+- **No scene and no villager is skipped.** Every request, cancellation and change has its villager, who
+  stays until they're sent away, and doesn't come back to repeat it.
+- **A villager whose item is already spent says only that they're too late.** Any other gives their news.
+- **You're never judged by a request that you didn't hear,** and your card in the log isn't based on one.
+- **The road, the watch and the signs stand still** for the satchel, a pause or a villager.
+
+Taking an item back:
+
+- **Each item that you spend is offered back** while you walk, for 2.5 seconds on the watch. The offer
+  ends sooner only if you open the satchel, the journey ends, or that item's own villager comes. Once
+  they've found it spent, it never comes back.
+- **A use that's taken back leaves no mark.** The categories and the cards are worked out from a journey
+  that's the same as if you'd never used the item.
+- **Taking back costs exactly 5,** whatever the item and the moment, as a satchel closed with nothing
+  spent. It opens the satchel, doesn't count as a grab for something that nobody asked about, and leaves
+  the road, the watch and the signs alone. With no offer, it does nothing.
+
+Renown and the report:
+
+- **On the road, renown never gives away a chance, or how an errand went.** It starts at 0, and moves
+  only by the first five rows of the table above. Spending an item is free at any moment.
+- **The bill adds up exactly to the renown.** That's what the road counted, plus each request's pay, once,
+  by its category. The bill has each row of the table that happened, and the rank is as given above.
+- **The comparison counts only live errands,** and picks whichever of place, creature and time had the
+  largest share done. Which of the three a request belongs to is only tested.
+- **An errand's look-alikes in the log** are just the decoys for what you'd been asked at the time, up to
+  its chance or its cancellation. The errand couldn't have been done at any of them.
+
+Your record:
+
+- **A journey reaches the castle at most once,** and never if it's given up. Only one that gets there is
+  added to the totals, and with its own figures.
+- **A road counts at most once, and a best never falls,** in whatever order walks begin and end. A road
+  is known before its walk begins, and practice changes nothing. Any other finished walk is added, and
+  is the best if it's the first of its length or strictly higher.
+- **The page picks from roads that aren't known,** until all of that length are. Then it picks from all
+  but the last walk's number. The random draw is only tested.
+
+Those three are proved of the record that the page has in hand. It's only tested that the page adds each
+walk once and saves it, that two tabs both work on the newest record, and that only "Forget my journeys"
+clears it. If a save fails, a reload loses what wasn't saved, so a walked road can count as new. A saved
+record that can't be read is set aside, and the page starts a new one without a word.
 
 A browser has no lock on its storage, so one of two saves within a few milliseconds could be lost. The
 record is saved only at a press or at the castle, and a window that loses the focus pauses. A tab that
