@@ -37,10 +37,8 @@ each time, and closing that satchel with nothing spent costs another 5.
 The offer is hidden while the road is stopped, and its time stands still. It ends with the line, when
 you open the satchel, or at the castle. An item that was only put back gets no offer.
 
-**The offer also ends if that item's own villager comes too late,** which the ticket doesn't list. They
-have said "What's done is done" in place of their news. With the item back, you'd be judged by a change
-or a cancellation that you were never given, and the log would disagree with what they said. Any other
-villager only hides the offer.
+**The offer also ends if that item's own villager comes too late,** and says "What's done is done" in
+place of their news. Any other villager only hides the offer.
 
 ## Renown
 
