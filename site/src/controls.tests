@@ -1,12 +1,9 @@
 import test_tabs { BrowserTab, css, wait }
 import ./player {
-  answer_to_sign, has_visitor, hear_out, hold, is_on_road, pass_stops, set_out, use_item,
+  answer_to_sign, has_visitor, hear_out, hold, is_on_road, pass_stops, set_out, tally, use_item,
 }
 
 with test_tabs
-
-// The renown and the streak.
-fn tally(tab: BrowserTab) -> List<Text> { tab.texts(css(".tally dd")) }
 
 // The boards point left and then right, in the order of the sign's name.
 fn expect_boards_to_match_name(tab: BrowserTab) {

@@ -1,5 +1,5 @@
 // Steps that the page tests share. They go only by what a player can see.
-import test_tabs { BrowserTab, css, open_tab, wait }
+import test_tabs { BrowserTab, css, open_blank_tab, open_tab, wait }
 
 // Most tests walk Market Lane no. 9. Stops are three seconds long, and count from 0.
 //
@@ -23,11 +23,23 @@ pub fn open_link(code: Str = "stroll-9") -> BrowserTab {
   tab
 }
 
+pub fn set_out_by_touch(width: Int, height: Int) -> BrowserTab {
+  tab = open_blank_tab()
+  tab.add_touch_screen()
+  tab.resize(width, height)
+  tab.store(:local, "muted", "true")
+  tab.set_frame_rate(4)
+  tab.visit("/?road=stroll-9")
+  tab.tap(css(".roads .shared"))
+  tab
+}
+
 // The stop at which each live errand is done.
 pub const good_walk = [(8, "Net"), (14, "Apple"), (22, "Horn")]
 
 pub fn is_on_road(tab: BrowserTab) -> Bool { tab.count(css(".highway")) == 1 }
 pub fn has_visitor(tab: BrowserTab) -> Bool { tab.count(css(".visitor")) == 1 }
+pub fn is_satchel_open(tab: BrowserTab) -> Bool { tab.count(css(".satchel")) == 1 }
 
 pub fn roadside(tab: BrowserTab) -> Text {
   tab.attribute(css(".highway .roadside"), "aria-label") else panic("the scene has no name")
@@ -43,6 +55,9 @@ pub fn is_in_window(tab: BrowserTab, target: Str, width: Int, height: Int) -> Bo
 }
 
 pub fn road_renown(tab: BrowserTab) -> Text { tab.texts(css(".tally dd"))[0] }
+
+// The renown and the streak.
+pub fn tally(tab: BrowserTab) -> List<Text> { tab.texts(css(".tally dd")) }
 
 pub fn final_renown(tab: BrowserTab) -> Text { tab.texts(css(".arrival .renown"))[0] }
 
@@ -150,3 +165,26 @@ pub fn walk_using(tab: BrowserTab, uses: [(Int, Str)]) {
 
   walk_to_the_end(tab)
 }
+
+// A look at the watch would cost renown, so this goes by the dusk, which deepens with each step.
+pub fn watch_ms(tab: BrowserTab) -> Int {
+  opacity = tab.attribute(css("[fill='url(#dusk)']"), "opacity") else panic("there's no dusk")
+  progress = (opacity.to_float() else panic("the dusk isn't a number")).sqrt()
+  (90_000.0 * progress).round().to_int_clamped(0, 90_000)
+}
+
+// Walks until the watch would say `time`, and hears out every villager up to then.
+pub fn walk_until(tab: BrowserTab, time: Duration) {
+  while has_visitor(tab) or watch_ms(tab) < time.ms() {
+    if has_visitor(tab) { _ = hear_out(tab) } else { wait(250ms) }
+  }
+
+  expect watch_ms(tab) == time.ms()
+}
+
+pub fn use_at(tab: BrowserTab, label: Str, time: Duration) {
+  walk_until(tab, time)
+  use_item(tab, label)
+}
+
+pub fn has_offer(tab: BrowserTab) -> Bool { tab.is_visible("Take it back") }

@@ -1,9 +1,7 @@
-import test_tabs { BrowserTab, css, wait }
-import ./player { next_stop, pass_stops, roadside, set_out, use_item }
+import test_tabs { css, wait }
+import ./player { is_satchel_open, next_stop, pass_stops, roadside, set_out, use_item }
 
 with test_tabs
-
-fn is_open(tab: BrowserTab) -> Bool { tab.count(css(".satchel")) == 1 }
 
 test "the road waits while the satchel is open, and Space or Escape shuts it" {
   tab = set_out()
@@ -12,7 +10,7 @@ test "the road waits while the satchel is open, and Space or Escape shuts it" {
   wait(20s)
   expect tab.texts(css(".here")) == ["You stop by {here}."]
   tab.press(each("space", "escape"))
-  expect not is_open(tab) and roadside(tab) == here
+  expect not is_satchel_open(tab) and roadside(tab) == here
   wait(4s)
   expect tab.is_visible("Widow Marl")
 }
@@ -22,7 +20,7 @@ test "holding Space down opens the satchel and leaves it open" {
   tab.key_down("space")
   for _ in 0..3 { tab.key_repeat("space") }
   tab.key_up("space")
-  expect is_open(tab)
+  expect is_satchel_open(tab)
 }
 
 test "an item is used by its first letter, and only once" {
@@ -30,10 +28,10 @@ test "an item is used by its first letter, and only once" {
   pass_stops(tab, 8)
   tab.press("down")
   tab.press("n")
-  expect not is_open(tab) and tab.is_visible("You take the net and grab the black goat.")
+  expect not is_satchel_open(tab) and tab.is_visible("You take the net and grab the black goat.")
   tab.press("space")
   tab.press("n")
-  expect is_open(tab) and tab.is_disabled("Net") and tab.is_enabled("Coin")
+  expect is_satchel_open(tab) and tab.is_disabled("Net") and tab.is_enabled("Coin")
 }
 
 test "a villager who comes back doesn't give back an item that was used too soon" {

@@ -2,34 +2,11 @@
 import test_tabs { BrowserTab, css, wait }
 import ./layout { any_overlap, windows }
 import ./player {
-  bill_rows, final_renown, has_visitor, hear_out, is_in_window, is_on_road, pass_stops, road_renown,
-  roadside, set_out, use_item, walk_to_the_end,
+  bill_rows, final_renown, has_offer, hear_out, is_in_window, is_on_road, pass_stops, road_renown,
+  roadside, set_out, use_at, use_item, walk_to_the_end, walk_until, watch_ms,
 }
 
 with test_tabs
-
-// A look at the watch would cost renown, so this goes by the dusk, which deepens with each step.
-fn watch_ms(tab: BrowserTab) -> Int {
-  opacity = tab.attribute(css("[fill='url(#dusk)']"), "opacity") else panic("there's no dusk")
-  progress = (opacity.to_float() else panic("the dusk isn't a number")).sqrt()
-  (90_000.0 * progress).round().to_int_clamped(0, 90_000)
-}
-
-// Walks until the watch would say `time`, and hears out every villager up to then.
-fn walk_until(tab: BrowserTab, time: Duration) {
-  while has_visitor(tab) or watch_ms(tab) < time.ms() {
-    if has_visitor(tab) { _ = hear_out(tab) } else { wait(250ms) }
-  }
-
-  expect watch_ms(tab) == time.ms()
-}
-
-fn use_at(tab: BrowserTab, label: Str, time: Duration) {
-  walk_until(tab, time)
-  use_item(tab, label)
-}
-
-fn has_offer(tab: BrowserTab) -> Bool { tab.is_visible("Take it back") }
 
 fn expect_no_offer(tab: BrowserTab) {
   before = tab.screen()
