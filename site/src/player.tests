@@ -188,3 +188,17 @@ pub fn use_at(tab: BrowserTab, label: Str, time: Duration) {
 }
 
 pub fn has_offer(tab: BrowserTab) -> Bool { tab.is_visible("Take it back") }
+
+// Taps a point of the window, whatever is there. A dialog's backdrop counts as part of it.
+pub fn tap_at(tab: BrowserTab, x: F64, y: F64, by_mouse: Bool = false) {
+  top = css(if tab.count(css("dialog")) == 1 { "dialog" } else { "html" })
+  box = tab.bounding_box(top)
+  if by_mouse {
+    tab.point_at(top, x - box.x, y - box.y)
+    tab.pointer_down()
+    tab.pointer_up()
+  } else {
+    tab.finger_down(top, x - box.x, y - box.y)
+    tab.finger_up()
+  }
+}
