@@ -27,6 +27,16 @@ Each has a button too. There are three lengths of road, with 4, 8 or 12 errands,
 each. The last screen gives a link to the road that you walked. Your totals, your bests and the roads
 that you know are kept in the browser.
 
+## Taps
+
+**A tap on any of the road's buttons counts once, whatever another finger is touching.** That includes
+"Take it back", Mute and Pause. It counts when the finger lifts, unless that has slid over 20 pixels.
+
+- **A tap that stops the road first counts any other finger that's down on a button,** which would be
+  too late when it lifts. If two would open a dialog, "Take it back" wins, then Satchel, then Pause.
+- **The road can't be pinched to zoom,** since the browser would then take every finger.
+- **A dialog's buttons need the screen to themselves,** as on any page. The road waits meanwhile.
+
 ## Taking an item back
 
 After you spend an item, a line says what the hero did, for two and a half seconds on the watch. Its
@@ -145,6 +155,12 @@ Taking an item back:
   spent. It opens the satchel, doesn't count as a grab for something that nobody asked about, and leaves
   the road, the watch and the signs alone. With no offer, it does nothing.
 
+Fingers:
+
+- **When one of several fingers lifts, its tap counts, and can't count again.** No other finger's is lost
+  or comes after the road has stopped. Following the fingers on the screen is only tested, in Chromium's
+  emulation of touch, with every pair of the road's buttons.
+
 Renown and the report:
 
 - **On the road, renown never gives away a chance, or how an errand went.** It starts at 0, and moves
@@ -212,10 +228,10 @@ It's all in site/src.
 
 | Part | Files |
 |-|-|
-| Rules | scene, cue, errand, road, journey, signposts, session, report, renown, ledger and promises |
+| Rules | scene, cue, errand, road, journey, signposts, session, report, renown, ledger, fingers and promises |
 | Making a road | route, planner, scenery and atlas |
 | Sentences | villagers, words, epilogue and challenge |
-| State | game, record, sound and speaker |
+| State | game, record, taps, sound and speaker |
 | Screens | title, highway and ending, with their parts, and the drawings in art/ |
 
 The page uses Stet's look, icons, dialogs and shortcuts, and extra/data_table for the bill. It

@@ -2,9 +2,9 @@
 import icons { Icon }
 import widgets/shortcuts { Command, KeyCaps }
 import ./art/portraits { SatchelPortrait, WatchPortrait }
+import ./fingers { Move }
 import ./game
-
-type Move = left | right | satchel | watch | pause | take_back
+import ./taps
 
 const commands: List<Command<Move>> = [
   Command { id: :left, label: "Left", keys: "left" },
@@ -22,18 +22,7 @@ var listener = shortcuts.Listener()
 pub fn press(event: KeyEvent) {
   if game.screen != :road { return }
   move = @listener.press(event, commands) else return
-  if not event.repeat { make(move) }
-}
-
-fn make(move: Move) {
-  match move {
-    :left => game.choose(:left)
-    :satchel => game.stop_for(:satchel)
-    :watch => game.glance_at_watch()
-    :pause => game.stop_for(:pause)
-    :right => game.choose(:right)
-    :take_back => game.take_back()
-  }
+  if not event.repeat { game.make(move) }
 }
 
 pub view Controls() {
@@ -48,7 +37,12 @@ pub view Controls() {
 view Control(move: Move, children: view()) {
   command = commands.first_where(command => command.id == move) else return
 
-  <button class.turn={move is :left | :right} aria-label={command.label} on.click={make(move)}>
+  <button
+    class.turn={move is :left | :right}
+    aria-label={command.label}
+    on.click={game.make(move)}
+    on.pointerdown={taps.touch(event, move)}
+  >
     children()
     <span>{command.label}</span>
     <span class="key"><KeyCaps keys={command.keys}/></span>

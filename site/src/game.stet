@@ -1,11 +1,12 @@
 // Keeps the page's one Session, and ties it to the frames, the sound and the record.
 import ./atlas
 import ./errand { Item }
+import ./fingers { Move }
 import ./journey { StepMs }
 import ./ledger { Standing }
 import ./record
 import ./route { Length, Route }
-import ./session { Halt, Session }
+import ./session { Session }
 import ./signposts { Side }
 import ./sound
 
@@ -42,12 +43,21 @@ pub fn set_out_on_new_road(length: Length) { set_out(record.pick_road(length, @r
 
 pub fn go_home() { @state.go_home() }
 pub fn finish_listening() { @state.finish_listening() }
-pub fn glance_at_watch() { @state.glance_at_watch() }
-pub fn stop_for(reason: Halt) { @state.stop_for(reason) }
 pub fn walk_on() { @state.walk_on() }
-pub fn take_back() { @state.take_back() }
 
-pub fn choose(side: Side) {
+pub fn make(move: Move) {
+  match move {
+    :left => choose(:left)
+    :right => choose(:right)
+    :watch => @state.glance_at_watch()
+    :mute => sound.toggle()
+    :take_back => @state.take_back()
+    :satchel => @state.stop_for(:satchel)
+    :pause => @state.stop_for(:pause)
+  }
+}
+
+fn choose(side: Side) {
   mark = @state.choose(side) else return
   if mark == :correct { sound.correct(@signposts.streak) } else { sound.wrong() }
 }
@@ -59,7 +69,7 @@ pub fn use_item(item: Item) {
 task pause_when_away {
   loop {
     await Window.wait_for(["blur", "visibilitychange"])
-    stop_for(:pause)
+    make(:pause)
   }
 }
 

@@ -8,6 +8,9 @@
   touch-action: manipulation;
 }
 
+/* If the browser took a finger to scroll or zoom with, it would take every other finger too. */
+.highway > :global(:not(dialog)) { touch-action: none; }
+
 .highway > :global(.landscape) { grid-area: 1 / 1; }
 
 .deed {

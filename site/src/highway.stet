@@ -12,6 +12,7 @@ import ./satchel { Satchel }
 import ./scene { stop_ms }
 import ./signposts { Mark, Sign, hot_streak }
 import ./sound { MuteButton }
+import ./taps
 import ./visitor { Visitor }
 import ./words
 
@@ -26,15 +27,25 @@ pub view Highway() {
     <Tally/>
     if game.is_watch_out { <Watch/> }
     <div class="corner">
-      <MuteButton/>
-      <button aria-label="Pause" on.click={game.stop_for(:pause)}>
+      <MuteButton on.click={game.make(:mute)} on.pointerdown={taps.touch(event, :mute)}/>
+      <button
+        aria-label="Pause"
+        on.click={game.make(:pause)}
+        on.pointerdown={taps.touch(event, :pause)}
+      >
         <Icon name={icons.pause}/>
       </button>
     </div>
     <div class="deed">
       <p class="narration" role="status">{@narration}</p>
       if game.can_take_back {
-        <button aria-keyshortcuts="Backspace" on.click={game.take_back()}>"Take it back"</button>
+        <button
+          aria-keyshortcuts="Backspace"
+          on.click={game.make(:take_back)}
+          on.pointerdown={taps.touch(event, :take_back)}
+        >
+          "Take it back"
+        </button>
       }
     </div>
     <Controls/>

@@ -19,12 +19,10 @@ fn play(frequencies: [F64]) {
   if not @is_muted.value { Speaker.play(frequencies) }
 }
 
-pub view MuteButton() {
-  <button
-    aria-label="Mute"
-    aria-pressed={@is_muted.value}
-    on.click={@is_muted.set(not @is_muted.value)}
-  >
+pub fn toggle() { @is_muted.set(not @is_muted.value) }
+
+pub view MuteButton(...button) {
+  <button aria-label="Mute" aria-pressed={@is_muted.value} ...>
     <Icon name={if @is_muted.value { icons.volume_x } else { icons.volume_2 }}/>
   </button>
 }
