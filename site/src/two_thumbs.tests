@@ -10,7 +10,7 @@ fn touch(tab: BrowserTab, target: Str, finger: Int) {
   tab.finger_down(target, 20.0, 20.0, finger: finger)
 }
 
-const scenery = css(".highway > .landscape")
+pub const scenery = css(".highway > .landscape")
 
 test "Left and Satchel both count when two thumbs are down at once" {
   set_time_limit(120s)
@@ -38,10 +38,10 @@ test "a finger that rests on the scenery loses no tap, and doesn't spoil the nex
   expect tally(tab) == ["-1", "1"] and tab.count(css(".watch")) == 1
 }
 
-const buttons = ["Left", "Right", "Watch", "Satchel", "Take it back", "Pause", "Mute"]
+pub const buttons = ["Left", "Right", "Watch", "Satchel", "Take it back", "Pause", "Mute"]
 
 // Every button has something to do here, where the sign says right and the net is offered back.
-fn set_out_to_offer() -> BrowserTab {
+pub fn set_out_to_offer() -> BrowserTab {
   tab = set_out_by_touch(390, 844)
   walk_until(tab, 3.75s)
   for key in ["space", "n"] { tab.press(key) }
