@@ -37,6 +37,14 @@ that you know are kept in the browser.
 - **The road can't be pinched to zoom,** since the browser would then take every finger.
 - **A dialog's buttons need the screen to themselves,** as on any page. The road waits meanwhile.
 
+**When a tap brings up "Take it back", or presses it, a second tap within 0.7 seconds and 20 pixels of the
+first does nothing.** That's timed from the first lifting to the second coming down. A click is a tap. Keys
+aren't delayed, and quick taps on Left and Right all count. The page can't know what you meant, so a second
+tap that's later or farther off presses whatever is there, and one that you did mean has to be made again.
+
+- **The rule goes by the spot, and not by the button that's there.** If the item that you chose lay over
+  Left or Right, a second tap on that spot doesn't answer the sign.
+
 ## Taking an item back
 
 After you spend an item, a line says what the hero did, for two and a half seconds on the watch. Its
@@ -217,6 +225,7 @@ These are only tested:
   same scenes and different errands must have the same text and notes at each frame, at four frames a
   second. They must have the same drawings in the middle of each stop, and at each frame of one
   chance. That goes by a list of attributes, and nothing may have an inline style.
+- That a second tap does nothing, by finger and by mouse, over each of the road's buttons.
 - That a pause hides the sign and the roadside, and that the bill and the bests fit sixteen windows.
 - The link's `beat`, and who is said to have won.
 - The keys, the buttons, the frame clock, the signs' right answers, the saved totals, and all that the

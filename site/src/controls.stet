@@ -40,7 +40,7 @@ view Control(move: Move, children: view()) {
   <button
     class.turn={move is :left | :right}
     aria-label={command.label}
-    on.click={game.make(move)}
+    on.click={taps.click(event, move)}
     on.pointerdown={taps.touch(event, move)}
   >
     children()

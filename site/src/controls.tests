@@ -98,6 +98,7 @@ test "a pause hides the sign, the roadside and the deed that names it, until the
   pass_stops(tab, 8)
   use_item(tab, "Net")
   on_show = [".signpost", ".caption", ".roadside"]
+  wait(750ms)
   before = tab.screen()
   expect on_show.all(part => tab.count(css(part)) == 1)
   expect tab.texts(css(".narration")) == ["You take the net and grab the black goat."]

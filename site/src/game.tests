@@ -91,7 +91,7 @@ test "a hero who spends and takes back every item at every stop loses just five 
     if not asked.is_empty() {
       tab.click("Satchel")
       for label in asked {
-        tab.click(label)
+        tab.press_in(label, "enter")
         tab.press("backspace")
       }
 

@@ -27,10 +27,10 @@ pub view Highway() {
     <Tally/>
     if game.is_watch_out { <Watch/> }
     <div class="corner">
-      <MuteButton on.click={game.make(:mute)} on.pointerdown={taps.touch(event, :mute)}/>
+      <MuteButton on.click={taps.click(event, :mute)} on.pointerdown={taps.touch(event, :mute)}/>
       <button
         aria-label="Pause"
-        on.click={game.make(:pause)}
+        on.click={taps.click(event, :pause)}
         on.pointerdown={taps.touch(event, :pause)}
       >
         <Icon name={icons.pause}/>
@@ -41,7 +41,7 @@ pub view Highway() {
       if game.can_take_back {
         <button
           aria-keyshortcuts="Backspace"
-          on.click={game.make(:take_back)}
+          on.click={taps.click(event, :take_back)}
           on.pointerdown={taps.touch(event, :take_back)}
         >
           "Take it back"

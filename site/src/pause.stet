@@ -1,6 +1,7 @@
 import widgets/dialog
 import ./game
 import ./held_keys { ignore_repeat }
+import ./taps
 
 pub view Pause() {
   <dialog.Dialog
@@ -8,6 +9,7 @@ pub view Pause() {
     aria-label="Paused"
     on.close={game.walk_on()}
     on.keydown={ignore_repeat(event)}
+    on.click={taps.after_click_on_dialog(event)}
   >
     <h2>"A short rest"</h2>
     <p>"The road and your watch have stopped. The errands are still only in your head."</p>

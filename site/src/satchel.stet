@@ -5,6 +5,7 @@ import ./art/portraits { ItemPortrait, ScenePortrait }
 import ./errand { Item }
 import ./game
 import ./held_keys { ignore_repeat }
+import ./taps
 
 // Each item's key is its first letter.
 const commands = Item.all.map(item => Command { id: item, label: item.label, keys: item.name[..1] })
@@ -23,6 +24,7 @@ pub view Satchel() {
     aria-label="Satchel"
     on.close={game.walk_on()}
     on.keydown={press(event)}
+    on.click={taps.after_click_on_dialog(event)}
   >
     <header>
       <ScenePortrait scene={@scene}/>

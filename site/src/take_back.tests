@@ -25,9 +25,10 @@ test "a slip that's taken back costs five, and every errand can still be done" {
   walk_until(tab, 24.5s)
   expect road_renown(tab) == "-7"
   expect tab.texts(css(".narration")) == ["You feed the apple to the black goat."]
-  tab.click("Take it back")
+  tab.press_in("Take it back", "enter")
   expect road_renown(tab) == "-12" and tab.count(css(".narration:empty")) == 1
   expect not has_offer(tab) and tab.is_enabled("Apple")
+  wait(1s)
   tab.click("Net")
   use_at(tab, "Apple", 42s)
   use_at(tab, "Horn", 66s)
@@ -71,6 +72,7 @@ test "a right use that's taken back is missed, unless the item is chosen again" 
   use_at(tab, "Apple", 42s)
   walk_until(tab, 43s)
   tab.click("Take it back")
+  wait(1s)
   tab.click(choice)
   walk_to_the_end(tab)
   expect account(tab, 3) == [outcome, story] and final_renown(tab) == "{renown} renown · Page"
@@ -160,7 +162,7 @@ test "there's no offer before an item is spent, for one that's put back, or afte
   expect road_renown(tab) == "-6"
   expect_no_offer(tab)
   use_at(tab, "Net", 15s)
-  walk_until(tab, 15.5s)
+  walk_until(tab, 16s)
   expect has_offer(tab)
   tab.click("Satchel")
   expect_no_offer(tab)

@@ -4,6 +4,7 @@ import ./art/portraits { CuePortrait, ItemPortrait, VillagerPortrait }
 import ./errand { Item }
 import ./held_keys { ignore_repeat }
 import ./journey { Message }
+import ./taps
 import ./villagers { owner_of }
 import ./words
 
@@ -36,6 +37,7 @@ pub view Visitor(item: Item, message: Message, is_first: Bool, on.finish) {
     aria-describedby="speech"
     on.close={leave()}
     on.keydown={press(event)}
+    on.click={taps.after_click_on_dialog(event)}
   >
     <header>
       <VillagerPortrait owner={item}/>
