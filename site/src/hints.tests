@@ -22,9 +22,9 @@ FakeAtlas is Atlas {
   fn look_up(self, _route: Route) -> (List<Scene>, List<Errand>) { (@scenes, @errands) }
 }
 
-shared type FakeSpeaker { notes: List<F64> = [] }
+pub shared type FakeSpeaker { pub notes: List<F64> = [] }
 
-FakeSpeaker is Speaker {
+pub FakeSpeaker is Speaker {
   fn play(edit self, frequencies: [F64]) { @notes.extend(frequencies) }
 }
 

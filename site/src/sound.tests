@@ -1,5 +1,9 @@
-import test_tabs { css, open_tab, wait }
-import ./player { answer_to_sign, hear_out, use_item }
+import test_tabs { css, open_tab, role, wait }
+import ./hints { FakeSpeaker }
+import ./player {
+  answer_to_sign, has_visitor, hear_out, is_satchel_open, use_item, walk_to_the_end, walk_until,
+}
+import ./speaker { Speaker }
 
 with test_tabs
 
@@ -25,4 +29,24 @@ test "the sound stays off on the next visit" {
   tab.reload()
   tab.click(css(".shared"))
   expect tab.attribute("Mute", "aria-pressed") == "true"
+}
+
+test "with no room to save, Mute works and leaves the road clear" with Speaker = FakeSpeaker {} {
+  set_time_limit(120s)
+  tab = open_tab("/?road=stroll-9")
+  tab.set_frame_rate(4)
+  tab.resize(320, 568)
+  tab.set_storage_full(true)
+  tab.click(css(".shared"))
+  tab.click("Mute")
+  wait(4s)
+  expect has_visitor(tab) and not tab.screen().contains("saved")
+  walk_until(tab, 24s)
+  expect tab.attribute("Mute", "aria-pressed") == "true" and not tab.screen().contains("saved")
+  tab.click("Satchel")
+  expect is_satchel_open(tab)
+  tab.click("Net")
+  walk_to_the_end(tab)
+  expect Speaker.notes == []
+  expect tab.texts(role(:alert)) == ["Your journeys couldn’t be saved on this device."]
 }
