@@ -1,4 +1,5 @@
 import site
+import storage
 import widgets/dialog
 import ./art/patterns { Patterns }
 import ./atlas { Atlas, PlannedAtlas }
@@ -45,6 +46,10 @@ claim never uses Journey.walk except [Session.advance]
 claim never uses report.recalls_of except [Ending, Session.advance]
 claim never uses renown.bill except [Ending, Session.advance]
 claim never uses Atlas.look_up except [atlas.road_for]
+
+// Stet's notice of a failed save would cover the road's buttons. Only these two can show it.
+claim before storage.slot(shows_notice: shows_notice) { not shows_notice }
+claim never uses storage.records
 
 with Atlas = PlannedAtlas {}
 with Speaker = BrowserSpeaker {}
