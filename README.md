@@ -94,7 +94,8 @@ The ticket left these open:
 - **A first walk that's under way when another tab forgets** still counts, and makes its road known
   again. If that tab has walked the same road to the end by then, it's practice.
 - **"Your best is 325." follows the record,** so it goes if the best is forgotten on that screen.
-- **A save that fails is told on the first and last screens,** and never on the road.
+- **A save of the record that fails is told on the first and last screens,** and no notice of a failed
+  save ever comes up on the road. If Mute can't be saved, it works until a reload, and nothing is said.
 - **Roads that were walked before there was renown aren't known,** since only their totals were saved.
 
 ## What the brief left open
@@ -198,6 +199,9 @@ record that can't be read is set aside, and the page starts a new one without a 
 A browser has no lock on its storage, so one of two saves within a few milliseconds could be lost. The
 record is saved only at a press or at the castle, and a window that loses the focus pauses. A tab that
 still runs the page from before renown would drop the bests and known roads when it saves.
+
+**Everything that's saved has Stet's notice of a failed save turned off,** by a claim in site/src/app.stet.
+That the road then stays clear is tested with the storage full.
 
 The compiler checks this one, by the claims in site/src/app.stet:
 

@@ -6,7 +6,8 @@ import ./speaker { Speaker }
 
 const pentatonic = [392.0, 440.0, 523.25, 587.33, 659.25, 783.99, 880.0, 1046.5]
 
-live is_muted = storage.slot("muted", false)
+// If this can't be saved, it still holds until a reload.
+live is_muted = storage.slot("muted", false, shows_notice: false)
 
 // A streak climbs the scale, and starts again from the bottom.
 pub fn correct(streak: Int) { play([pentatonic[(streak - 1) % pentatonic.size]]) }

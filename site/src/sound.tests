@@ -50,3 +50,24 @@ test "with no room to save, Mute works and leaves the road clear" with Speaker =
   expect Speaker.notes == []
   expect tab.texts(role(:alert)) == ["Your journeys couldn’t be saved on this device."]
 }
+
+test "a Mute that couldn't be saved holds until a reload, and can be turned off again" {
+  tab = open_tab("/?road=stroll-9")
+  tab.set_storage_full(true)
+  tab.click(css(".shared"))
+  for is_on in ["true", "false", "true"] {
+    tab.click("Mute")
+    expect tab.attribute("Mute", "aria-pressed") == is_on
+  }
+
+  // Neither going away nor another tab's save brings the sound back.
+  tab.hide()
+  tab.store(:local, "record", `{"journeys":1}`)
+  tab.show()
+  tab.click("Give up and go home")
+  tab.click(css(".shared"))
+  expect tab.attribute("Mute", "aria-pressed") == "true"
+  tab.reload()
+  tab.click(css(".shared"))
+  expect tab.attribute("Mute", "aria-pressed") == "false"
+}
