@@ -2,8 +2,9 @@
 import test_tabs { BrowserTab, css, wait }
 import ./layout { any_overlap, windows }
 import ./player {
-  bill_rows, final_renown, has_offer, hear_out, is_in_window, is_on_road, pass_stops, road_renown,
-  roadside, set_out, use_at, use_item, walk_to_the_end, walk_until, watch_ms,
+  bill_rows, final_renown, has_offer, hear_out, is_in_window, is_on_road, is_satchel_open,
+  pass_stops, road_renown, roadside, set_out, use_at, use_item, walk_to_the_end, walk_until,
+  watch_ms,
 }
 
 with test_tabs
@@ -254,4 +255,20 @@ test "the longest and the shortest line fit too, with the creature near on eithe
   use_item(tab, label)
   expect tab.is_visible(line)
   expect crowded_windows(tab) == []
+}
+
+test "Space takes the item back if the button has the focus, and otherwise opens the satchel" {
+  set_time_limit(120s)
+  has_focus = each(true, false)
+  tab = set_out()
+  walk_until(tab, 24s)
+  for key in ["space", "a"] { tab.press(key) }
+  if has_focus {
+    for _ in 0..3 { tab.press("tab") }
+  }
+
+  expect tab.is_focused("Take it back") == has_focus and road_renown(tab) == "-7"
+  tab.press("space")
+  expect road_renown(tab) == if has_focus { "-12" } else { "-7" }
+  expect is_satchel_open(tab) and tab.is_enabled("Apple") == has_focus
 }
