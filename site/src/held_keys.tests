@@ -41,7 +41,7 @@ fn shown_after(situation: Situation, act: fn(BrowserTab)) -> List<Text> {
   }
 
   act(tab)
-  shown = tab.texts(css("dialog, .tally, .narration"))
+  shown = tab.texts(css("dialog, dialog :disabled, .tally, .narration"))
   tab.close()
   shown
 }
@@ -56,4 +56,20 @@ test "a key that's held down counts once" {
   })
 
   expect shown_after(situation, tab => hold(tab, key)) == tapped
+}
+
+test "a key that presses buttons presses the one with the focus, but Space is the satchel's" {
+  set_time_limit(120s)
+  label = each("Left", "Watch", "Satchel", "Right", "Mute", "Pause", "Take it back")
+  key = each("enter", "space")
+  pressed = if key == "space" and label != "Take it back" { "Satchel" } else { label }
+  clicked = shown_after(:on_offer, tab => {
+    wait(1s)
+    tab.click(pressed)
+  })
+
+  expect clicked == shown_after(:on_offer, tab => {
+    wait(1s)
+    tab.press_in(label, key)
+  })
 }
