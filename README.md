@@ -23,9 +23,11 @@ only been tried in Chromium.
 | ↑ | Shows your watch for a moment |
 | Escape | Pauses, and hides the sign and the roadside |
 
-Each has a button too. There are three lengths of road, with 4, 8 or 12 errands, and 999 roads of
-each. The last screen gives a link to the road that you walked. Your totals, your bests and the roads
-that you know are kept in the browser.
+Each has a button too. While "Take it back" has the focus, Space presses it, as Enter does.
+
+There are three lengths of road, with 4, 8 or 12 errands, and 999 roads of each. The last screen gives a
+link to the road that you walked. Your totals, your bests and the roads that you know are kept in the
+browser.
 
 ## Taps
 

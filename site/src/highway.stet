@@ -38,15 +38,7 @@ pub view Highway() {
     </div>
     <div class="deed">
       <p class="narration" role="status">{@narration}</p>
-      if game.can_take_back {
-        <button
-          aria-keyshortcuts="Backspace"
-          on.click={taps.click(event, :take_back)}
-          on.pointerdown={taps.touch(event, :take_back)}
-        >
-          "Take it back"
-        </button>
-      }
+      if game.can_take_back { <TakeBackButton/> }
     </div>
     <Controls/>
     match game.halt {
@@ -63,6 +55,23 @@ pub view Highway() {
       />
     }
   </div>
+}
+
+view TakeBackButton() {
+  // The road would take Space for the satchel, which ends the offer.
+  fn press(event: KeyEvent) {
+    event.stop_propagation()
+    if not event.repeat { game.make(:take_back) }
+  }
+
+  <button
+    aria-keyshortcuts="Backspace"
+    on.click={taps.click(event, :take_back)}
+    on.pointerdown={taps.touch(event, :take_back)}
+    on.keydown.space.prevent={press(event)}
+  >
+    "Take it back"
+  </button>
 }
 
 view Stage() {

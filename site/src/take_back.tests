@@ -219,6 +219,12 @@ test "in a real browser, a tap leaves the satchel open, and the keys still work 
   tab.press("n")
   tab.press("backspace")
   expect tab.is_enabled("Net") and road_renown(tab) == "-11"
+
+  // The next offer doesn't inherit the focus, so Space opens the satchel.
+  tab.press("n")
+  tab.press_in("Take it back", "space")
+  for key in ["n", "space"] { tab.press(key) }
+  expect tab.is_disabled("Net") and road_renown(tab) == "-16"
 }
 
 // The windows in which the line or its button is cut off, or covers something that's needed.
