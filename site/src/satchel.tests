@@ -1,4 +1,4 @@
-import test_tabs { css, wait }
+import test_tabs { BrowserTab, css, wait }
 import ./player { is_satchel_open, next_stop, pass_stops, roadside, set_out, use_item }
 
 with test_tabs
@@ -75,4 +75,31 @@ test "what the hero did is told for a moment, and then it's gone" {
   expect tab.texts(css(".narration")) == ["You leave the coin at the {place}."]
   wait(3s)
   expect not tab.screen().contains("coin")
+}
+
+// Whether all of the target is inside the dialog's frame, and so isn't scrolled out of view.
+pub fn is_in_dialog(tab: BrowserTab, target: Str) -> Bool {
+  (frame, box) = (tab.bounding_box(css("dialog")), tab.bounding_box(target))
+  frame.y <= box.y and box.y + box.height <= frame.y + frame.height
+}
+
+test "in a low window, the satchel opens showing where the hero is, and scrolls to the rest" {
+  set_time_limit(120s)
+  tab = set_out()
+  pass_stops(tab, 8)
+  for (width, height) in [(320, 460), (568, 280), (426, 230)] {
+    tab.resize(width, height)
+    tab.click("Satchel")
+    expect tab.texts(css(".here")) == ["You stop by a black goat at a red-roofed barn."]
+    expect is_in_dialog(tab, css(".here"))
+    var unseen = Item.all.map(item => "{item.label}") + ["Nothing, walk on"]
+    for _ in 0..8 {
+      unseen.retain(label => not is_in_dialog(tab, label))
+      tab.scroll_by(css("dialog"), 0.0, 40.0)
+    }
+
+    expect unseen == []
+    tab.press("space")
+    expect not is_satchel_open(tab)
+  }
 }
