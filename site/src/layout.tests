@@ -2,7 +2,7 @@
 import test_tabs { BoundingBox, css, wait }
 import ./atlas { Atlas }
 import ./errand { Errand, Wish }
-import ./player { pass_stops, set_out, use_item, walk_to_the_end }
+import ./player { is_in_dialog, is_satchel_open, pass_stops, set_out, use_item, walk_to_the_end }
 import ./route { Route }
 import ./samples { one_stop, plain_scene, scene_of }
 import ./scene { Scene }
@@ -103,4 +103,28 @@ test "in no window does anything cover the sign, the creature or the lower half 
   })
 
   expect covered == []
+}
+
+pub const windows_and_slits = windows[..] + [(426, 230), (320, 230)]
+
+test "in every window, the satchel opens showing where the hero is, however it's opened" {
+  set_time_limit(120s)
+  opener = each("Satchel", "Take it back", "space", "backspace")
+  tab = set_out("stroll-1")
+  pass_stops(tab, 1)
+  hidden = windows_and_slits.filter(((width, height)) => {
+    tab.resize(width, height)
+    if opener is "Take it back" | "backspace" {
+      if not is_satchel_open(tab) { tab.press("space") }
+      tab.press("l")
+    } else if is_satchel_open(tab) {
+      tab.press("escape")
+    }
+
+    if opener is "space" | "backspace" { tab.press(opener) } else { tab.press_in(opener, "enter") }
+    expect tab.is_focused("Nothing, walk on")
+    not is_in_dialog(tab, css(".here"))
+  })
+
+  expect hidden == []
 }

@@ -54,6 +54,12 @@ pub fn is_in_window(tab: BrowserTab, target: Str, width: Int, height: Int) -> Bo
   )
 }
 
+// Whether all of the target is inside the dialog's frame, and so isn't scrolled out of view.
+pub fn is_in_dialog(tab: BrowserTab, target: Str) -> Bool {
+  (frame, box) = (tab.bounding_box(css("dialog")), tab.bounding_box(target))
+  frame.y <= box.y and box.y + box.height <= frame.y + frame.height
+}
+
 pub fn road_renown(tab: BrowserTab) -> Text { tab.texts(css(".tally dd"))[0] }
 
 // The renown and the streak.

@@ -1,5 +1,5 @@
-import test_tabs { BrowserTab, css, wait }
-import ./player { is_satchel_open, next_stop, pass_stops, roadside, set_out, use_item }
+import test_tabs { css, wait }
+import ./player { is_in_dialog, is_satchel_open, next_stop, pass_stops, roadside, set_out, use_item }
 
 with test_tabs
 
@@ -75,12 +75,6 @@ test "what the hero did is told for a moment, and then it's gone" {
   expect tab.texts(css(".narration")) == ["You leave the coin at the {place}."]
   wait(3s)
   expect not tab.screen().contains("coin")
-}
-
-// Whether all of the target is inside the dialog's frame, and so isn't scrolled out of view.
-pub fn is_in_dialog(tab: BrowserTab, target: Str) -> Bool {
-  (frame, box) = (tab.bounding_box(css("dialog")), tab.bounding_box(target))
-  frame.y <= box.y and box.y + box.height <= frame.y + frame.height
 }
 
 test "in a low window, the satchel opens showing where the hero is, and scrolls to the rest" {

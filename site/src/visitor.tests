@@ -1,6 +1,7 @@
-import test_tabs { BrowserTab, css }
+import test_tabs { BrowserTab, css, wait }
 import ./errand { Item }
-import ./player { hear_out, pass_stops, set_out, use_item, walk_to_visitor }
+import ./layout { windows_and_slits }
+import ./player { hear_out, is_in_dialog, pass_stops, set_out, use_item, walk_to_visitor }
 
 with test_tabs
 
@@ -74,4 +75,13 @@ test "spending another item doesn't make a villager too late" {
     "I’ll forget it",
   ]
   expect tab.count(css(".rebus svg")) == 1 and tab.count(css(".rebus .crossed svg")) == 1
+}
+
+test "in every window, a villager comes up showing what they ask" {
+  set_time_limit(120s)
+  (width, height) = each(windows_and_slits)
+  tab = set_out()
+  tab.resize(width, height)
+  wait(3500ms)
+  expect is_in_dialog(tab, css(".point"))
 }
