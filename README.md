@@ -105,6 +105,8 @@ The ticket left these open:
 - **An errand is run by using its item.** The satchel always holds the same twelve things, so it
   isn't a log. Each errand gets one try, and a spent item stays spent unless it's taken back. An item
   that nobody has asked about yet is just put back.
+- **The satchel always opens showing where you've stopped,** and a villager showing what they ask. Whatever
+  doesn't fit the window is scrolled to.
 - **A scene lasts three seconds,** and a timed errand's chance six. One that's due at 0:24 is done
   while the watch shows 0:21 to 0:26. The road and the watch stand still while a villager talks, the
   satchel is open or the game is paused. Opening the satchel takes no time.

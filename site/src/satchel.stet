@@ -14,12 +14,16 @@ pub view Satchel() {
   var listener = shortcuts.Listener()
   live scene = game.journey.scene()
 
+  // The browser scrolls to the focus, which is on the last button.
+  task show_where_the_hero_is { Window.scroll("satchel", 0, 0) }
+
   fn press(event: KeyEvent) {
     if event.repeat { return ignore_repeat(event) }
     if @listener.press(event, commands) is some(item) { game.use_item(item) }
   }
 
   <dialog.Dialog
+    id="satchel"
     class="parchment satchel"
     aria-label="Satchel"
     on.close={game.walk_on()}

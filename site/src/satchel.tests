@@ -1,5 +1,7 @@
 import test_tabs { css, wait }
-import ./player { is_in_dialog, is_satchel_open, next_stop, pass_stops, roadside, set_out, use_item }
+import ./player {
+  is_in_dialog, is_satchel_open, next_stop, pass_stops, roadside, set_out, use_item,
+}
 
 with test_tabs
 

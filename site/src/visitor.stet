@@ -19,6 +19,9 @@ pub view Visitor(item: Item, message: Message, is_first: Bool, on.finish) {
     @can_leave = true
   }
 
+  // The browser scrolls to the focus, which may leave the request out of view.
+  task show_request { Window.scroll_into_view("point") }
+
   fn leave() {
     if @can_leave { on.finish() }
   }
@@ -51,7 +54,7 @@ pub view Visitor(item: Item, message: Message, is_first: Bool, on.finish) {
     </header>
     <div id="speech">
       if speech.chatter is some(chatter) { <p class="chatter">{chatter}</p> }
-      <p class="point">{speech.point}</p>
+      <p id="point" class="point">{speech.point}</p>
     </div>
     <Rebus item={item} message={message}/>
     if is_first {
