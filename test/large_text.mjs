@@ -1,12 +1,19 @@
 #!/usr/bin/env node
-// With the browser's text at 24 pixels, nothing is covered and nothing runs off the window.
+// With the browser's text at 24 pixels, as at 16, nothing is covered and nothing runs off the window.
 import { withBrowser } from "./support/browser.mjs";
+
+// The same as in site/src/layout.tests, and the window in which this was first seen.
+const windows = [
+  [320, 460], [320, 568], [340, 600], [375, 550], [390, 844], [568, 280], [568, 320], [640, 360],
+  [667, 375], [700, 340], [844, 390], [932, 430], [640, 480], [600, 800], [1024, 520], [1280, 800],
+  [390, 664],
+];
 
 const faults = [];
 
 function report(where, found) { faults.push(...found.map(fault => `${where}: ${fault}`)); }
 
-// The functions from here to `ticketsCase` run in the page.
+// The functions from here to `walkTo` run in the page.
 
 // Walks for this many seconds, or to the next villager, or to the castle.
 async function walk(seconds) {
@@ -22,18 +29,19 @@ async function hearOut() {
   button.click();
 }
 
-// What's laid over the road mustn't cover the sign, the creature, the roof's lower half, or each other.
-function coveredOnRoad() {
-  const boxes = selector => [...document.querySelectorAll(selector)].map(element => ({
-    name: element.getAttribute("class") ?? element.ariaLabel ?? element.textContent,
-    ...element.getBoundingClientRect().toJSON(),
-  }));
+// What's laid over a drawing mustn't cover what's needed in it, or each other. Of a roof, that's the
+// lower half.
+function covered(overlaid, needed = ":not(*)") {
+  const boxes = selector => [...document.querySelectorAll(selector)].map(element => {
+    const { left, right, top, bottom } = element.getBoundingClientRect();
+    const name = element.getAttribute("class") ?? element.ariaLabel ?? element.textContent;
+    return { name, left, right, bottom, top: name === "roof" ? (top + bottom) / 2 : top };
+  });
   const overlap = (a, b) => a.left < b.right && b.left < a.right && a.top < b.bottom && b.top < a.bottom;
-  const eaves = boxes(".roadside .roof").map(roof => ({ ...roof, top: roof.top + roof.height / 2 }));
-  const scenery = [...boxes(".signpost, .caption, .roadside .coat"), ...eaves];
-  const overlays = boxes(".tally div, .watch, .narration:not(:empty), .highway button");
-  return overlays.flatMap((a, i) =>
-    [...overlays.slice(i + 1), ...scenery].filter(b => overlap(a, b)).map(b => `${a.name} overlaps ${b.name}`));
+  const overlays = boxes(overlaid);
+  return overlays.flatMap((a, i) => [...overlays.slice(i + 1), ...boxes(needed)]
+    .filter(b => overlap(a, b))
+    .map(b => `${a.name} overlaps ${b.name}`));
 }
 
 // Whatever reaches past the window's sides, or has words that are wider than itself.
@@ -55,13 +63,18 @@ async function walkTo(tab, seconds) {
   while (await tab.run(walk, seconds)) await tab.run(hearOut);
 }
 
+function coveredOnRoad(tab) {
+  const overlaid = ".tally div, .watch, .narration:not(:empty), .highway button";
+  return tab.run(covered, overlaid, ".signpost, .caption, .roadside :is(.coat, .roof)");
+}
+
 async function ticketsCase(open) {
   const tab = await open("?road=stroll-9", 24);
   await tab.resize(390, 664);
   await tab.click(".shared");
   await walkTo(tab, 25);
   await tab.click("[aria-label=Watch]");
-  report("at 0:25", await tab.run(coveredOnRoad));
+  report("at 0:25", await coveredOnRoad(tab));
   await tab.click("[aria-label=Satchel]");
   report("in the satchel", await tab.run(scrolledAway, ".here"));
   await tab.click(".satchel > button");
@@ -69,6 +82,48 @@ async function ticketsCase(open) {
   report("at the castle", await tab.run(spilling, "main"));
 }
 
-await withBrowser(ticketsCase);
+// This walk ends with the longest verdict, a dead errand, and the totals of three journeys.
+async function everyScreen(open, textPixels) {
+  const tab = await open("?road=stroll-9&beat=-99999", textPixels);
+  const spills = selector => tab.run(spilling, selector);
+  async function inEveryWindow(screen, ...checks) {
+    for (const [width, height] of windows) {
+      await tab.resize(width, height);
+      for (const check of checks) report(`${screen}, ${width} by ${height} at ${textPixels}`, await check());
+    }
+  }
+
+  await tab.run(() => {
+    localStorage.record = '{"journeys":2,"recalls":{"place":{"done":100,"asked":400}}}';
+    dispatchEvent(new StorageEvent("storage", { key: "record", storageArea: localStorage }));
+  });
+  await inEveryWindow("the first screen", () => spills("main"));
+  await tab.click(".shared");
+  for (const [seconds, item] of [[26, "Net"], [29.5, null], [33, "Coin"], [42, "Apple"]]) {
+    while (await tab.run(walk, seconds)) {
+      await inEveryWindow("a villager", () => spills("dialog"));
+      await tab.run(hearOut);
+    }
+
+    if (item) {
+      await tab.click("[aria-label=Satchel]");
+      await tab.click(`[aria-label=${item}]`);
+    }
+
+    await tab.click("[aria-label=Watch]");
+    await inEveryWindow(`the road at ${seconds} s`, () => coveredOnRoad(tab), () => spills(".highway"));
+  }
+
+  for (const label of ["Satchel", "Pause"]) {
+    await tab.click(`[aria-label=${label}]`);
+    await inEveryWindow(label, () => spills("dialog"));
+    await tab.click("dialog > button");
+  }
+
+  await walkTo(tab, 90);
+  await inEveryWindow("the last screen", () => spills("main"), () => tab.run(covered, ".arrival :is(p, h1, button)"));
+}
+
+await withBrowser(open => Promise.all([ticketsCase(open), everyScreen(open, 16), everyScreen(open, 24)]));
 for (const fault of faults) console.error(fault);
 process.exitCode = faults.length === 0 ? 0 : 1;
