@@ -11,7 +11,7 @@ only been tried in Chromium.
 
     stet run --watch    # serves it at http://127.0.0.1:8080, with Node 22.15 or later
     stet prove          # proves the claims
-    stet test           # runs the tests, a few of them in Chromium
+    stet test           # runs the tests, some of them in Chromium. --scripts adds the one of large text
 
 ## How to play
 
@@ -46,6 +46,14 @@ tap that's later or farther off presses whatever is there, and one that you did 
 
 - **The rule goes by the spot, and not by the button that's there.** If the item that you chose lay over
   Left or Right, a second tap on that spot doesn't answer the sign.
+
+## Small windows and large text
+
+- **The satchel always opens showing where you've stopped,** and a villager showing what they ask. Whatever
+  doesn't fit the window is scrolled to.
+- **Dialogs, the first screen and the report grow with the browser's text.** What's laid over the road, or
+  over the castle, grows only where the window has room, since the drawing under it can't. On a phone, the
+  road looks the same with large text as with ordinary.
 
 ## Taking an item back
 
@@ -105,8 +113,6 @@ The ticket left these open:
 - **An errand is run by using its item.** The satchel always holds the same twelve things, so it
   isn't a log. Each errand gets one try, and a spent item stays spent unless it's taken back. An item
   that nobody has asked about yet is just put back.
-- **The satchel always opens showing where you've stopped,** and a villager showing what they ask. Whatever
-  doesn't fit the window is scrolled to.
 - **A scene lasts three seconds,** and a timed errand's chance six. One that's due at 0:24 is done
   while the watch shows 0:21 to 0:26. The road and the watch stand still while a villager talks, the
   satchel is open or the game is paused. Opening the satchel takes no time.
@@ -233,6 +239,9 @@ These are only tested:
   same scenes and different errands must have the same text and notes at each frame, at four frames a
   second. They must have the same drawings in the middle of each stop, and at each frame of one
   chance. That goes by a list of attributes, and nothing may have an inline style.
+- That the satchel and a villager open showing their line, in eighteen windows. And in seventeen, with the
+  browser's text at 16 and at 24 pixels, that nothing on the road is covered and nothing runs off the side
+  of any screen. That's by test/large_text.mjs, on one road.
 - That a second tap does nothing, by finger and by mouse, over each of the road's buttons.
 - That a pause hides the sign and the roadside, and that the bill and the bests fit sixteen windows.
 - The link's `beat`, and who is said to have won.

@@ -16,6 +16,10 @@
   --font-heading: var(--font-sans);
   --font-size: 1rem;
   --radius: 12px;
+
+  /* A landscape doesn't grow with the browser's text, so what's laid over one is measured in ems of
+     this size, which grows only where the window has room. */
+  --overlay-size: min(1rem, max(16px, 2.5vmin));
 }
 
 body, main { background: var(--paper); color: var(--ink); }
@@ -41,6 +45,7 @@ body, main { background: var(--paper); color: var(--ink); }
 
 .sheet {
   display: grid;
+  grid-template-columns: minmax(0, 1fr);
   gap: 2.5rem;
   max-width: 62rem;
   margin: 0 auto;
@@ -63,7 +68,15 @@ button {
   color: var(--ink);
   font-size: 1.05rem;
   font-weight: bold;
+  white-space: normal;
   cursor: pointer;
+}
+
+/* These are on the road, or over the last screen's landscape. */
+:where(.corner, .deed, .controls, .choices) button {
+  min-height: calc(2.75 * var(--overlay-size));
+  padding: 0.48em 1.05em;
+  font-size: 1.05em;
 }
 
 button:hover { background: #fff0c4; }
@@ -89,11 +102,12 @@ dialog.parchment {
   grid-template-columns: minmax(0, 1fr);
   gap: 0.9rem;
   max-width: none;
-  padding: 1.1rem 1.25rem 1.4rem;
+  padding: 1.1rem min(1.25rem, 5.2vw) 1.4rem;
   border: 3px solid var(--ink);
   border-radius: 20px;
   background: var(--paper);
   color: var(--ink);
+  font-size: 1rem;
 }
 
 dialog.pause { width: min(24rem, 100vw - 1.5rem); }
@@ -101,7 +115,11 @@ dialog.parchment > * { margin: 0; }
 dialog.parchment::backdrop { background: #3a2a2233; backdrop-filter: none; }
 
 @media (max-height: 640px) {
-  dialog.parchment { gap: 0.5rem; max-height: calc(100dvh - 0.5rem); padding: 0.6rem 0.8rem 0.9rem; }
+  dialog.parchment {
+    gap: 0.5rem;
+    max-height: calc(100dvh - 0.5rem);
+    padding: 0.6rem min(0.8rem, 4vw) 0.9rem;
+  }
 }
 
 kbd.shortcut kbd, kbd:not(.shortcut) {

@@ -99,7 +99,7 @@ async function everyScreen(open, textPixels) {
   });
   await inEveryWindow("the first screen", () => spills("main"));
   await tab.click(".shared");
-  for (const [seconds, item] of [[26, "Net"], [29.5, null], [33, "Coin"], [42, "Apple"]]) {
+  for (const [seconds, item] of [[26, "Net"], [29.5, null], [33, "Coin"], [42, "Apple"], [52, null]]) {
     while (await tab.run(walk, seconds)) {
       await inEveryWindow("a villager", () => spills("dialog"));
       await tab.run(hearOut);

@@ -1,1 +1,2 @@
 .bill { max-width: 32rem; }
+.bill :global(.wrap) { min-width: 0; }

@@ -1,14 +1,14 @@
 .controls {
   display: flex;
   justify-content: center;
-  gap: 0.75rem;
-  padding: 0.7rem 0.75rem max(1rem, env(safe-area-inset-bottom));
+  gap: 0.75em;
+  padding: 0.7em 0.75em max(1em, env(safe-area-inset-bottom));
   border-top: 3px solid var(--ink);
   background: var(--dark-paper);
 }
 
-button { flex: 0 1 13rem; min-width: 0; padding: 0.4rem 0.5rem; }
-button :global(svg) { width: 2rem; height: 2rem; flex: none; }
+button { flex: 0 1 12.4em; min-width: 0; padding: 0.38em 0.48em; }
+button :global(svg) { width: calc(2 * var(--overlay-size)); height: auto; flex: none; }
 .turn { background: #f5cd54; }
 .turn:hover { background: #f9db7a; }
 
@@ -18,7 +18,15 @@ button :global(svg) { width: 2rem; height: 2rem; flex: none; }
 
 /* On a phone, each thumb gets a large button of its own. */
 @media (max-width: 640px) {
-  .controls { gap: 0.5rem; }
-  button { flex: 1; flex-direction: column; gap: 0; min-height: 5rem; font-size: min(0.85rem, 3.5vw); }
+  .controls { gap: 0.5em; }
+
+  button {
+    flex: 1;
+    flex-direction: column;
+    gap: 0;
+    min-height: calc(5 * var(--overlay-size));
+    font-size: min(0.85em, 3.5vw);
+  }
+
   .turn { flex: 1.35; }
 }

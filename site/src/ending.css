@@ -1,33 +1,34 @@
-/* It stops short of the window's last 7rem, where the road's buttons were. */
+/* It stops short of the window's last 7em, where the road's buttons were. */
 .arrival {
   position: relative;
-  height: clamp(11rem, 100svh - 7rem, 24rem);
+  height: clamp(11em, 100svh - 7em, 24em);
   border-bottom: 3px solid var(--ink);
+  font-size: var(--overlay-size);
 }
 
 .arrival :global(.world) { transform: translateY(95px); }
-hgroup { position: absolute; inset: 0.75rem 1rem auto; text-align: center; }
+hgroup { position: absolute; inset: 0.75em 1em auto; text-align: center; }
 hgroup p { margin: 0; color: var(--ink); font-style: italic; }
-h1 { margin: 0; outline: none; font-size: clamp(1.5rem, 4.5vw, 2.6rem); line-height: 1.1; }
+h1 { margin: 0; outline: none; font-size: clamp(1.5em, 4.5vw, 2.6em); line-height: 1.1; }
 
 hgroup .renown {
   width: fit-content;
-  margin: 0.3rem auto 0;
-  padding: 0 0.9rem;
-  border-radius: 2rem;
+  margin: 0.25em auto 0;
+  padding: 0 0.75em;
+  border-radius: 2em;
   background: var(--paper);
-  font-size: clamp(1.15rem, 2.6vw, 1.5rem);
+  font-size: clamp(1.15em, 2.6vw, 1.5em);
   font-style: normal;
   font-weight: bold;
 }
 
 .choices {
   position: absolute;
-  inset: auto 0.5rem 1rem;
+  inset: auto 0.5em 1em;
   display: flex;
   flex-wrap: wrap;
   justify-content: center;
-  gap: 0.75rem;
+  gap: 0.75em;
 }
 
 .standing { margin: -0.5rem 0 -1.5rem; font-size: 1.25rem; font-weight: bold; text-align: center; }
@@ -60,15 +61,15 @@ dd { margin: 0; font-size: 1.9rem; font-weight: bold; line-height: 1.1; }
 .dead strong { color: var(--wrongly-done); font-size: 1.1rem; }
 
 @media (max-width: 640px) {
-  .choices button { padding-inline: 0.6rem; font-size: 0.9rem; }
+  .choices button { padding-inline: 0.65em; font-size: 0.9em; }
 }
 
 /* A narrow window has no room beside “Take it back”, so the buttons stay above where that was too. */
 @media (max-width: 540px) {
-  .arrival { height: clamp(11rem, 100svh - 10rem, 24rem); }
+  .arrival { height: clamp(11em, 100svh - 10em, 24em); }
 }
 
 /* A phone that's held sideways has room for one line of verdict above the renown. */
 @media (max-height: 440px) {
-  h1 { font-size: clamp(1.1rem, 3.5vw, 1.8rem); }
+  h1 { font-size: clamp(1.1em, 3.5vw, 1.8em); }
 }

@@ -24,5 +24,5 @@ ul {
 .belonging { position: absolute; top: 42%; right: 4%; width: 32%; }
 
 @media (max-width: 640px) {
-  ul { grid-template-columns: repeat(3, 1fr); }
+  ul { grid-template-columns: repeat(3, minmax(0, 1fr)); overflow-wrap: break-word; }
 }

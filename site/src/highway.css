@@ -6,6 +6,7 @@
   -webkit-user-select: none;
   user-select: none;
   touch-action: manipulation;
+  font-size: var(--overlay-size);
 }
 
 /* If the browser took a finger to scroll or zoom with, it would take every other finger too. */
@@ -18,15 +19,15 @@
   place-self: end center;
   display: flex;
   align-items: end;
-  gap: 0.4rem;
-  margin: 0.5rem;
+  gap: 0.4em;
+  margin: 0.5em;
 }
 
-.deed button { flex: none; margin-bottom: 4px; padding: 0 0.7rem; font-size: 0.95rem; }
+.deed button { flex: none; margin-bottom: 4px; padding: 0 0.75em; font-size: 0.95em; }
 
 .narration {
   margin: 0;
-  padding: 0.3rem 0.9rem;
+  padding: 0.3em 0.9em;
   border-radius: 14px;
   background: var(--ink);
   color: var(--paper);
@@ -35,11 +36,11 @@
 
 .narration:empty { padding: 0; }
 
-.tally { position: absolute; top: 0.75rem; left: 0.75rem; display: flex; gap: 0.5rem; margin: 0; }
+.tally { position: absolute; top: 0.75em; left: 0.75em; display: flex; gap: 0.5em; margin: 0; }
 
 .tally div {
-  min-width: 4.5rem;
-  padding: 0.2rem 0.6rem;
+  min-width: 4.5em;
+  padding: 0.2em 0.6em;
   border: 3px solid var(--ink);
   border-radius: 14px;
   background: var(--paper);
@@ -48,30 +49,30 @@
 }
 
 .tally .hot { background: #f9b949; }
-dt { color: var(--ink); font-size: 0.8rem; }
-dd { margin: 0; font-size: 1.5rem; font-weight: bold; line-height: 1.1; }
+dt { color: var(--ink); font-size: 0.8em; }
+dd { margin: 0; font-size: 1.5em; font-weight: bold; line-height: 1.1; }
 
-.corner { position: absolute; top: 0.75rem; right: 0.75rem; display: flex; gap: 0.5rem; }
-.corner :global(button) { width: 2.9rem; padding: 0; }
+.corner { position: absolute; top: 0.75em; right: 0.75em; display: flex; gap: 0.5em; }
+.corner :global(button) { width: 2.75em; padding: 0; }
 
 .watch {
   grid-area: 1 / 1;
   place-self: start center;
   display: flex;
   align-items: center;
-  gap: 0.5rem;
-  margin: max(0.75rem, 9vh) 0 0;
-  padding: 0.2rem 1.1rem 0.2rem 0.5rem;
+  gap: 0.5em;
+  margin: max(0.75em, 9vh) 0 0;
+  padding: 0.2em 1.1em 0.2em 0.5em;
   border: 3px solid var(--ink);
-  border-radius: 3rem;
+  border-radius: 3em;
   background: var(--paper);
-  font-size: 2.2rem;
   font-weight: bold;
   font-variant-numeric: tabular-nums lining-nums;
   animation: spring-up 0.12s ease-out;
 }
 
-.watch :global(svg) { width: 3.5rem; }
+.watch span { font-size: 2.2em; }
+.watch :global(svg) { width: 3.5em; }
 
 .caption rect { fill: var(--ink); }
 .caption.scolding rect { fill: #b8402a; }
@@ -104,33 +105,38 @@ dd { margin: 0; font-size: 1.5rem; font-weight: bold; line-height: 1.1; }
 /* A tall window has room to bring the sign down the road, clear of the scenery. */
 @media (max-aspect-ratio: 2 / 3) {
   .highway :global(.world) { transform: translateY(-150px); }
-  .watch { margin-top: 4.75rem; }
+  .watch { margin-top: 4.75em; }
   .foreground { transform: translateY(170px) scale(1.2); }
 }
 
+/* A narrow window has no room for the watch between Streak and Mute. */
+@media (max-width: 520px) and (min-height: 441px) {
+  .watch { margin-top: 4.75em; }
+}
+
 /* A phone has little sky, and the watch mustn't hang over the sign or a roof. */
-@media (max-width: 360px), (max-height: 440px) {
-  .watch { font-size: 1.4rem; }
-  .watch :global(svg) { width: 2rem; }
+@media (max-width: 360px), (max-height: 440px), (max-width: 520px) and (min-aspect-ratio: 2 / 3) {
+  .watch span { font-size: 1.4em; }
+  .watch :global(svg) { width: 2em; }
 }
 
 /* The line and its button stay below the sign and the creature, where a phone has little room. */
 @media (max-width: 740px) {
-  .deed:has(button) .narration { padding-inline: 0.6rem; font-size: 0.85rem; line-height: 1.2; }
-  .deed button { width: 5.2rem; padding: 0 0.3rem; font-size: 0.85rem; line-height: 1.15; white-space: normal; }
+  .deed:has(button) .narration { padding-inline: 0.7em; font-size: 0.85em; line-height: 1.2; }
+  .deed button { width: 6.1em; padding: 0 0.35em; font-size: 0.85em; line-height: 1.15; }
 }
 
 /* A low window has the button out at the side, past the creature and the last screen's buttons. */
 @media (max-height: 640px) {
-  .deed:has(button) { width: min(48rem, 100% - 1rem); }
+  .deed:has(button) { width: min(48em, 100% - 1em); }
   .narration { flex: 1; }
 }
 
 @media (max-height: 440px) {
-  .watch { margin-top: 0.5rem; }
-  .deed { margin: 0.2rem; }
-  .deed:has(button) { margin-bottom: 0.1rem; }
-  .deed button { min-height: min(2.75rem, 13vh); }
+  .watch { margin-top: 0.5em; }
+  .deed { margin: 0.2em; }
+  .deed:has(button) { margin-bottom: 0.1em; }
+  .deed button { min-height: min(2.75 * var(--overlay-size), 13vh); }
   .narration { padding-block: 0; }
 }
 

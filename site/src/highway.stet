@@ -140,5 +140,5 @@ view Tally() {
 view Watch() {
   live ms = game.journey.elapsed_ms
 
-  <p class="watch" role="timer"><WatchPortrait ms={@ms}/>{words.clock_time(@ms)}</p>
+  <p class="watch" role="timer"><WatchPortrait ms={@ms}/><span>{words.clock_time(@ms)}</span></p>
 }

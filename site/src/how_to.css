@@ -1,14 +1,14 @@
 .how-to {
   display: grid;
-  grid-template-columns: repeat(auto-fit, minmax(17rem, 1fr));
+  grid-template-columns: repeat(auto-fit, minmax(min(17rem, 100%), 1fr));
   gap: 1rem 1.25rem;
   margin: 0;
   padding: 0;
   list-style: none;
 }
 
-li { display: grid; grid-template: auto 1fr / 4rem 1fr; gap: 0 0.75rem; }
-.signs li { grid-template-columns: 7.5rem 1fr; }
+li { display: grid; grid-template: auto 1fr / 64px 1fr; gap: 0 0.75rem; }
+.signs li { grid-template-columns: 120px 1fr; }
 .picture { grid-row: span 2; }
 .picture :global(svg) { display: block; }
 .signs .picture svg { border-radius: 14px; background: var(--meadow); }

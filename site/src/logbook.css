@@ -9,19 +9,19 @@
 
 li {
   display: grid;
-  grid-template: auto 1fr auto / 1fr 5.5rem;
+  grid-template: auto 1fr auto / minmax(0, 1fr) 88px;
   align-items: start;
   gap: 0.6rem 0.75rem;
-  padding: 0.8rem 1rem 0.5rem;
+  padding: 0.8rem min(1rem, 5vw) 0.5rem;
   border: 3px solid var(--dark-paper);
   border-radius: 16px;
   background: #fffcf3;
 }
 
 header, li > :global(.timeline) { grid-column: 1 / -1; }
-header { display: flex; align-items: center; gap: 0.6rem; }
+header { display: flex; flex-wrap: wrap; align-items: center; gap: 0.6rem; }
 header :global(.face) { width: 2.75rem; flex: none; border-width: 2px; }
-.owner { color: var(--faded-ink); }
+.owner { flex: 1 1 min-content; color: var(--faded-ink); }
 
 .outcome {
   margin-left: auto;
@@ -34,7 +34,7 @@ header :global(.face) { width: 2.75rem; flex: none; border-width: 2px; }
   white-space: nowrap;
 }
 
-h3 { display: grid; margin: 0; font-size: 1.05rem; line-height: 1.3; }
+h3 { display: grid; margin: 0; font-size: 1.05rem; line-height: 1.3; overflow-wrap: anywhere; }
 del { color: var(--faded-ink); font-weight: normal; }
 p { margin: 0.35rem 0 0; font-size: 0.95rem; line-height: 1.35; }
 .remark { color: var(--faded-ink); font-style: italic; }

@@ -1,6 +1,6 @@
 ul {
   display: grid;
-  grid-template-columns: repeat(auto-fit, minmax(16rem, 1fr));
+  grid-template-columns: repeat(auto-fit, minmax(min(16rem, 100%), 1fr));
   gap: 0.75rem;
   margin: 0;
   padding: 0;
@@ -9,14 +9,14 @@ ul {
 
 li {
   display: grid;
-  grid-template-columns: 4rem 1fr auto;
+  grid-template-columns: 64px minmax(0, 1fr) auto;
   align-items: center;
   gap: 0 0.75rem;
   padding: 0.7rem 1rem 0.7rem 0.7rem;
   border: 3px solid var(--dark-paper);
   border-radius: 16px;
   background: #fffcf3;
-  font-size: 1.1rem;
+  font-size: min(1.1rem, 5.5vw);
 }
 
 .best { border-color: var(--ink); background: #fff0c4; }

@@ -9,8 +9,8 @@ h2 { font-size: 1.3rem; }
 .items {
   display: grid;
   grid-template-columns: repeat(4, minmax(0, 1fr));
-  gap: 0.7rem 0.5rem;
-  padding: 0.7rem 0.6rem 0.9rem;
+  gap: 0.7rem min(0.5rem, 2.5vw);
+  padding: 0.7rem min(0.6rem, 3vw) 0.9rem;
   border-radius: 16px;
   outline: 2px dashed #f3dfae;
   outline-offset: -5px;
@@ -19,12 +19,12 @@ h2 { font-size: 1.3rem; }
 
 .items button { flex-direction: column; gap: 0; padding: 0.3rem 0; font-size: min(0.8rem, 3.3vw); }
 .items button:disabled { opacity: 0.35; box-shadow: none; cursor: default; }
-.items :global(svg) { width: 3.1rem; height: 3.1rem; }
+.items :global(svg) { width: 3.1rem; max-width: 100%; height: auto; }
 .items u { color: #b8402a; }
 
 @media (max-height: 560px) {
   .satchel { width: min(42rem, 100vw - 1rem); }
   header :global(svg) { width: 3.5rem; }
   .items { grid-template-columns: repeat(auto-fit, minmax(max(4rem, 14%), 1fr)); }
-  .items :global(svg) { width: 2rem; height: 2rem; }
+  .items :global(svg) { width: 2rem; }
 }

@@ -1,3 +1,2 @@
 .share { text-align: center; }
-button { white-space: normal; }
 p { margin: 0.75rem 0 0; color: var(--faded-ink); overflow-wrap: anywhere; }

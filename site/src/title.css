@@ -18,7 +18,7 @@ h1 {
 text { fill: var(--ink); stroke: none; font-size: 21px; font-style: italic; text-anchor: middle; }
 
 .roads { display: grid; grid-template-columns: repeat(3, 1fr); gap: 1rem; }
-.roads button { flex-direction: column; gap: 0.1rem; padding: 0.8rem; white-space: normal; }
+.roads button { flex-direction: column; gap: 0.1rem; padding: 0.8rem; }
 .roads strong { font-size: 1.2rem; }
 .roads small { color: inherit; font-weight: normal; }
 .mark { font-size: 0.95rem; }

@@ -1,8 +1,15 @@
 .visitor { width: min(30rem, 100vw - 1.5rem); }
 
-header { display: flex; flex-wrap: nowrap; justify-content: start; align-items: center; gap: 0.9rem; }
+header {
+  display: flex;
+  flex-wrap: wrap;
+  justify-content: start;
+  align-items: center;
+  gap: 0.25rem min(0.9rem, 4.5vw);
+}
+
 header :global(.face) { width: min(5.5rem, 18vw); flex: none; }
-h2 { margin: 0; font-size: min(1.35rem, 5vw); }
+h2 { flex: 1 1 min-content; margin: 0; font-size: min(1.35rem, 5vw); }
 
 .stamp {
   margin-left: auto;
@@ -10,6 +17,7 @@ h2 { margin: 0; font-size: min(1.35rem, 5vw); }
   border: 3px solid;
   border-radius: 6px;
   color: #b8402a;
+  font-size: min(1rem, 5vw);
   font-weight: bold;
   white-space: nowrap;
   rotate: -8deg;
