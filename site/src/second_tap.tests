@@ -71,17 +71,20 @@ test "after a tap that brings up the offer, a second does nothing, whichever but
 
 test "after any button that brings up the offer or presses it, a second tap does nothing" {
   set_time_limit(120s)
-  (label, by_mouse) = (each("Net", "Walk on", "Take it back"), each(false, true))
+  (label, height) = each(("Net", 280), ("Walk on", 230), ("Take it back", 280))
+  by_mouse = each(false, true)
   tab = set_out_to_offer()
-
-  // Here each of these lies over another button.
-  tab.resize(568, 230)
+  tab.resize(568, height)
   if label == "Net" { tab.press("backspace") }
   if label == "Walk on" { tab.press("escape") }
   box = tab.bounding_box(label)
-  (x, y) = (middle(box).0, box.y + box.height - 8.0)
+  (x, y) = (box.x + 20.0, box.y + box.height - 8.0)
   tap_at(tab, x, y, by_mouse: by_mouse)
   expect has_offer(tab) == (label != "Take it back")
+
+  // Another button has come up at that point.
+  point = BoundingBox { x, y, width: 1.0, height: 1.0 }
+  expect tab.bounding_boxes(css("button")).any(button => button.overlaps(point))
   expect_second_tap_to_do_nothing(tab, x, y, by_mouse)
 }
 
