@@ -261,7 +261,8 @@ It's all in site/src.
 | Screens | title, highway and ending, with their parts, and the drawings in art/ |
 
 The page uses Stet's look, icons, dialogs and shortcuts, and extra/data_table for the bill. It
-leaves out a part in two places where one might have fit. A toast stays above a dialog, where it hid
+leaves out a part in three places where one might have fit. A toast stays above a dialog, where it hid
 part of the satchel on a phone, and its time doesn't stop with the road. So the line that says what
 the hero did, with its button, is part of the road's screen. And the final log is a list of
-illustrated cards with nothing to sort or filter, so it isn't a table.
+illustrated cards with nothing to sort or filter, so it isn't a table. And extra/gestures tells of a tap
+only when one pointer is down, so fingers.stet follows the fingers itself.
