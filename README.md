@@ -32,7 +32,9 @@ browser.
 ## Taps
 
 **A tap on any of the road's buttons counts once, whatever another finger is touching.** That includes
-"Take it back", Mute and Pause. It counts when the finger lifts, unless that has slid over 20 pixels.
+"Take it back", Mute and Pause. It counts when the finger lifts, unless that has slid too far. When fingers
+share the screen, that's over 20 pixels. A lone finger goes by the browser's own limit, and in Chromium a
+slide of 16 loses the tap.
 
 - **A tap that stops the road first counts any other finger that's down on a button,** which would be
   too late when it lifts. If two would open a dialog, "Take it back" wins, then Satchel, then Pause.
