@@ -1,5 +1,8 @@
 import test_tabs { css }
-import ./player { bill_rows, final_renown, good_walk, set_out, sort_sign, use_item, walk_using }
+import ./player {
+  answer_to_sign, bill_rows, final_renown, good_walk, set_out, sort_sign, use_at, use_item,
+  walk_to_the_end, walk_until, walk_using,
+}
 
 with test_tabs
 
@@ -46,4 +49,33 @@ test "every row can be on one bill, and a mistimed errand has none" {
     "1 errand wrongly done -50",
   ]
   expect final_renown(tab) == "74 renown · Page"
+}
+
+test "on the longer roads, signs run out sooner and more errands are canceled" {
+  set_time_limit(120s)
+  (code, renown, signs, errands) = each(
+    ("trek-3", 50, "50 signs that ran out -50", "2 errands rightly dropped +100"),
+    ("quest-5", 66, "84 signs that ran out -84", "3 errands rightly dropped +150"),
+  )
+  tab = set_out(code)
+  walk_to_the_end(tab)
+  expect final_renown(tab) == "{renown} renown · Page" and bill_rows(tab) == [signs, errands]
+}
+
+test "the good walk, with a right sign in every second, makes a hero" {
+  set_time_limit(120s)
+  tab = set_out()
+  for second in 0..90 {
+    for (time, label) in [(24s, "Net"), (42s, "Apple"), (66s, "Horn")] {
+      if time == 1s * second { use_at(tab, label, time) }
+    }
+
+    walk_until(tab, 1s * second + 500ms)
+    tab.press(answer_to_sign(tab))
+  }
+
+  walk_to_the_end(tab)
+  expect final_renown(tab) == "521 renown · Hero"
+  expect bill_rows(tab)
+    == ["90 right signs +171", "3 errands done +300", "1 errand rightly dropped +50"]
 }

@@ -147,3 +147,11 @@ test "a journey that's given up leaves nothing behind for the next" {
   tab.click("Satchel")
   expect tab.is_enabled("Net")
 }
+
+test "a frame moves the road by a quarter of a second at most" {
+  tab = player.open_link()
+  tab.set_frame_rate(1)
+  tab.click(css(".shared"))
+  wait(10s)
+  expect read_watch(tab) == ["0:02"]
+}

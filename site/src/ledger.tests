@@ -213,3 +213,14 @@ test "however two tabs take turns, the record holds just one first walk of each 
     }
   }
 }
+
+test "with no room to save, the first screen says so once a save has failed" {
+  tab = player.open_link()
+  tab.set_storage_full(true)
+  tab.reload()
+  expect not tab.screen().contains("saved") and tab.count(css(".shared .mark")) == 0
+  tab.click(css(".shared"))
+  give_up(tab)
+  expect tab.is_visible("Your journeys couldn’t be saved on this device.")
+  expect tab.texts(css(".shared .mark")) == ["Practice"]
+}

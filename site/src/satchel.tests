@@ -1,6 +1,7 @@
 import test_tabs { css, wait }
 import ./player {
-  is_in_dialog, is_satchel_open, next_stop, pass_stops, roadside, set_out, use_item,
+  has_visitor, is_in_dialog, is_satchel_open, next_stop, pass_stops, road_renown, roadside, set_out,
+  tap_at, use_item, walk_until,
 }
 
 with test_tabs
@@ -98,4 +99,19 @@ test "in a low window, the satchel opens showing where the hero is, and scrolls 
     tab.press("space")
     expect not is_satchel_open(tab)
   }
+}
+
+test "a click outside closes the satchel, but doesn't send a villager away" {
+  set_time_limit(120s)
+  tab = set_out()
+  tab.resize(1280, 800)
+  walk_until(tab, 1s)
+  tab.click("Satchel")
+  wait(1s)
+  tap_at(tab, 100.0, 400.0, by_mouse: true)
+  expect not is_satchel_open(tab) and road_renown(tab) == "-5"
+  while not has_visitor(tab) { wait(250ms) }
+  wait(2s)
+  tap_at(tab, 100.0, 400.0, by_mouse: true)
+  expect tab.is_visible("Widow Marl")
 }

@@ -132,3 +132,27 @@ test "a double tap on Satchel leaves it open, with nothing chosen" {
 
   expect_just(tab, ["Satchel"])
 }
+
+test "lifting the finger on Satchel counts two others first, and they don't count again" {
+  set_time_limit(120s)
+  tab = set_out_by_touch(390, 844)
+  walk_until(tab, 1s)
+  for i, label in ["Right", "Watch", "Satchel"] { touch(tab, label, i + 1) }
+  for finger in [3, 1, 2] {
+    tab.finger_up(finger: finger)
+    expect tally(tab) == ["-1", "1"] and tab.count(css(".watch")) == 1 and is_satchel_open(tab)
+    expect tab.count(css(".items button:enabled")) == 12
+  }
+}
+
+test "beside a resting finger, a tap may slide 18 pixels along its button, but not 22" {
+  set_time_limit(120s)
+  (pixels, count) = each((18.0, "1"), (22.0, "0"))
+  tab = set_out_by_touch(390, 844)
+  walk_until(tab, 1s)
+  touch(tab, scenery, 1)
+  touch(tab, "Right", 2)
+  tab.finger_move("Right", 20.0 + pixels, 20.0, finger: 2)
+  tab.finger_up(finger: 2)
+  expect tally(tab) == [count, count]
+}

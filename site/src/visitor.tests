@@ -1,7 +1,9 @@
 import test_tabs { BrowserTab, css, wait }
 import ./errand { Item }
 import ./layout { windows_and_slits }
-import ./player { hear_out, is_in_dialog, pass_stops, set_out, use_item, walk_to_visitor }
+import ./player {
+  has_visitor, hear_out, is_in_dialog, is_on_road, pass_stops, set_out, use_item, walk_to_visitor,
+}
 
 with test_tabs
 
@@ -84,4 +86,20 @@ test "in every window, a villager comes up showing what they ask" {
   tab.resize(width, height)
   wait(3500ms)
   expect is_in_dialog(tab, css(".point"))
+}
+
+test "only the first of six villagers says that nobody will remind you" {
+  hint = "Nobody will remind you. When the moment comes, open your satchel."
+  tab = set_out()
+  var has_hint = List<Bool>()
+  while is_on_road(tab) {
+    if has_visitor(tab) {
+      has_hint.push(shown(tab).has(hint))
+      _ = hear_out(tab)
+    }
+
+    wait(3s)
+  }
+
+  expect has_hint == [true, false, false, false, false, false]
 }
