@@ -2,8 +2,8 @@
 import icons { Icon }
 import widgets/shortcuts { Command, KeyCaps }
 import ./art/portraits { SatchelPortrait, WatchPortrait }
-import ./fingers { Move }
 import ./game
+import ./move { Move }
 import ./taps
 
 const commands: List<Command<Move>> = [

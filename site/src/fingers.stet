@@ -1,27 +1,9 @@
-// A browser sends no click for fingers that are on the screen at once. This works out their taps.
+// Which taps count, of several fingers that are on the screen at once. two_thumbs.stet keeps them.
+import ./move { Move }
+import ./spot { Spot }
 
 // A finger that goes farther than this from where it came down is sliding, and isn't tapping.
 const longest_slide = 20.0
-
-// What the road's keys and buttons do. Moves that come at once are made in the order of `turn`,
-// since nothing counts once the road has stopped.
-pub table Move | stops_road: Bool | turn: Int {
-  left         | false            | 0
-  right        | false            | 0
-  watch        | false            | 0
-  mute         | false            | 0
-  take_back    | true             | 1
-  satchel      | true             | 2
-  pause        | true             | 3
-}
-
-// In pixels, from the window's top left corner.
-pub data Spot { x: F64, y: F64 }
-
-pub fn Spot.is_within(self, pixels: F64, other: Spot) -> Bool {
-  (across, down) = (@x - other.x, @y - other.y)
-  across * across + down * down <= pixels * pixels
-}
 
 pub data Finger { id: Int, move: Move, spot: Spot }
 

@@ -1,9 +1,9 @@
 // Keeps the page's one Session, and ties it to the frames, the sound and the record.
 import ./atlas
 import ./errand { Item }
-import ./fingers { Move }
 import ./journey { StepMs }
 import ./ledger { Standing }
+import ./move { Move }
 import ./record
 import ./route { Length, Route }
 import ./session { Session }

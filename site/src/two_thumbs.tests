@@ -78,9 +78,9 @@ test "any two buttons that are touched at once count once each, whichever finger
   tab = set_out_to_offer()
 
   // The fingers come down in the order of the alphabet, so each pair is both crossed and nested.
-  fingers = [(first, 1), (second, 2)]
-  for (label, finger) in fingers.sorted() { touch(tab, label, finger) }
-  for (_, finger) in fingers { tab.finger_up(finger: finger) }
+  touches = [(first, 1), (second, 2)]
+  for (label, finger) in touches.sorted() { touch(tab, label, finger) }
+  for (_, finger) in touches { tab.finger_up(finger: finger) }
   expect_just(tab, [first, second])
 }
 
