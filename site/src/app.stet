@@ -13,6 +13,7 @@ import ./record
 import ./renown
 import ./report
 import ./road { Road }
+import ./road_dialog { RoadAlertDialog, RoadDialog }
 import ./session { Session }
 import ./speaker { BrowserSpeaker, Speaker }
 import ./title { Title }
@@ -50,6 +51,10 @@ claim never uses Atlas.look_up except [atlas.road_for]
 // Stet's notice of a failed save would cover the road's buttons. Only these two can show it.
 claim before storage.slot(shows_notice: shows_notice) { not shows_notice }
 claim never uses storage.records
+
+// A plain dialog on the road would let in a held key and a second tap.
+claim never uses dialog.Dialog except [RoadDialog, dialog.ConfirmDialog]
+claim never uses dialog.AlertDialog except [RoadAlertDialog, dialog.ConfirmDialog]
 
 with Atlas = PlannedAtlas {}
 with Speaker = BrowserSpeaker {}

@@ -7,8 +7,8 @@
   background: var(--dark-paper);
 }
 
-button { flex: 0 1 12.4em; min-width: 0; padding: 0.38em 0.48em; }
-button :global(svg) { width: calc(2 * var(--overlay-size)); height: auto; flex: none; }
+.control { flex: 0 1 12.4em; min-width: 0; padding: 0.38em 0.48em; }
+.control :global(svg) { width: calc(2 * var(--overlay-size)); height: auto; flex: none; }
 .turn { background: #f5cd54; }
 .turn:hover { background: #f9db7a; }
 
@@ -20,7 +20,7 @@ button :global(svg) { width: calc(2 * var(--overlay-size)); height: auto; flex: 
 @media (max-width: 640px) {
   .controls { gap: 0.5em; }
 
-  button {
+  .control {
     flex: 1;
     flex-direction: column;
     gap: 0;

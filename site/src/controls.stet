@@ -4,7 +4,7 @@ import widgets/shortcuts { Command, KeyCaps }
 import ./art/portraits { SatchelPortrait, WatchPortrait }
 import ./game
 import ./move { Move }
-import ./taps
+import ./taps { RoadButton }
 
 const commands: List<Command<Move>> = [
   Command { id: :left, label: "Left", keys: "left" },
@@ -37,14 +37,14 @@ pub view Controls() {
 view Control(move: Move, children: view()) {
   command = commands.first_where(command => command.id == move) else return
 
-  <button
+  <RoadButton
+    move={move}
+    class="control"
     class.turn={move is :left | :right}
     aria-label={command.label}
-    on.click={taps.click(event, move)}
-    on.pointerdown={taps.touch(event, move)}
   >
     children()
     <span>{command.label}</span>
     <span class="key"><KeyCaps keys={command.keys}/></span>
-  </button>
+  </RoadButton>
 }

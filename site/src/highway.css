@@ -23,7 +23,7 @@
   margin: 0.5em;
 }
 
-.deed button { flex: none; margin-bottom: 4px; padding: 0 0.75em; font-size: 0.95em; }
+.take-back { flex: none; margin-bottom: 4px; padding: 0 0.75em; font-size: 0.95em; }
 
 .narration {
   margin: 0;
@@ -123,7 +123,7 @@ dd { margin: 0; font-size: 1.5em; font-weight: bold; line-height: 1.1; }
 /* The line and its button stay below the sign and the creature, where a phone has little room. */
 @media (max-width: 740px) {
   .deed:has(button) .narration { padding-inline: 0.7em; font-size: 0.85em; line-height: 1.2; }
-  .deed button { width: 6.1em; padding: 0 0.35em; font-size: 0.85em; line-height: 1.15; }
+  .take-back { width: 6.1em; padding: 0 0.35em; font-size: 0.85em; line-height: 1.15; }
 }
 
 /* A low window has the button out at the side, past the creature and the last screen's buttons. */
@@ -136,7 +136,7 @@ dd { margin: 0; font-size: 1.5em; font-weight: bold; line-height: 1.1; }
   .watch { margin-top: 0.5em; }
   .deed { margin: 0.2em; }
   .deed:has(button) { margin-bottom: 0.1em; }
-  .deed button { min-height: min(2.75 * var(--overlay-size), 13vh); }
+  .take-back { min-height: min(2.75 * var(--overlay-size), 13vh); }
   .narration { padding-block: 0; }
 }
 

@@ -11,8 +11,8 @@ import ./pause { Pause }
 import ./satchel { Satchel }
 import ./scene { stop_ms }
 import ./signposts { Mark, Sign, hot_streak }
-import ./sound { MuteButton }
-import ./taps
+import ./sound
+import ./taps { RoadButton }
 import ./visitor { Visitor }
 import ./words
 
@@ -26,16 +26,7 @@ pub view Highway() {
     <Stage/>
     <Tally/>
     if game.is_watch_out { <Watch/> }
-    <div class="corner">
-      <MuteButton on.click={taps.click(event, :mute)} on.pointerdown={taps.touch(event, :mute)}/>
-      <button
-        aria-label="Pause"
-        on.click={taps.click(event, :pause)}
-        on.pointerdown={taps.touch(event, :pause)}
-      >
-        <Icon name={icons.pause}/>
-      </button>
-    </div>
+    <Corner/>
     <div class="deed">
       <p class="narration" role="status">{@narration}</p>
       if game.can_take_back { <TakeBackButton/> }
@@ -57,6 +48,15 @@ pub view Highway() {
   </div>
 }
 
+view Corner() {
+  <div class="corner">
+    <RoadButton move={:mute} aria-label="Mute" aria-pressed={sound.is_muted}>
+      <Icon name={if sound.is_muted { icons.volume_x } else { icons.volume_2 }}/>
+    </RoadButton>
+    <RoadButton move={:pause} aria-label="Pause"><Icon name={icons.pause}/></RoadButton>
+  </div>
+}
+
 view TakeBackButton() {
   // The road would take Space for the satchel, which ends the offer.
   fn press(event: KeyEvent) {
@@ -64,14 +64,14 @@ view TakeBackButton() {
     if not event.repeat { game.make(:take_back) }
   }
 
-  <button
+  <RoadButton
+    move={:take_back}
+    class="take-back"
     aria-keyshortcuts="Backspace"
-    on.click={taps.click(event, :take_back)}
-    on.pointerdown={taps.touch(event, :take_back)}
     on.keydown.space.prevent={press(event)}
   >
     "Take it back"
-  </button>
+  </RoadButton>
 }
 
 view Stage() {

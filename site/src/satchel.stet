@@ -1,11 +1,9 @@
 // The open satchel. It shows the same things in the same order, whatever has been asked.
-import widgets/dialog
 import widgets/shortcuts { Command }
 import ./art/portraits { ItemPortrait, ScenePortrait }
 import ./errand { Item }
 import ./game
-import ./held_keys { ignore_repeat }
-import ./taps
+import ./road_dialog { RoadDialog }
 
 // Each item's key is its first letter.
 const commands = Item.all.map(item => Command { id: item, label: item.label, keys: item.name[..1] })
@@ -18,17 +16,16 @@ pub view Satchel() {
   task show_where_the_hero_is { Window.scroll("satchel", 0, 0) }
 
   fn press(event: KeyEvent) {
-    if event.repeat { return ignore_repeat(event) }
+    if event.repeat { return }
     if @listener.press(event, commands) is some(item) { game.use_item(item) }
   }
 
-  <dialog.Dialog
+  <RoadDialog
     id="satchel"
     class="parchment satchel"
     aria-label="Satchel"
     on.close={game.walk_on()}
     on.keydown={press(event)}
-    on.click={taps.after_click_on_dialog(event)}
   >
     <header>
       <ScenePortrait scene={@scene}/>
@@ -51,5 +48,5 @@ pub view Satchel() {
       }
     </div>
     <button autofocus on.click={game.walk_on()}>"Nothing, walk on"</button>
-  </dialog.Dialog>
+  </RoadDialog>
 }

@@ -14,28 +14,9 @@ import ./second_tap
 import ./spot { Spot }
 import ./two_thumbs
 
-// Each of the road's buttons calls these two, as a pointer comes down on it and as it's clicked.
-pub fn touch(event: PointerEvent, move: Move) {
-  if event.touch {
-    two_thumbs.follow(Finger { id: event.id, move, spot: Spot(event.client_x, event.client_y) })
-  }
-}
-
-pub fn click(event: PointerEvent, move: Move) {
-  is_from_key = event.click_count == 0
-  if is_from_key { game.make(move) } else { tap(move, Spot(event.client_x, event.client_y)) }
-}
-
-// A dialog hides the offer, so if there's one after a click on it, that click brought it up.
-pub fn after_click_on_dialog(event: PointerEvent) {
-  if event.click_count > 0 and game.can_take_back {
-    second_tap.guard_against(Spot(event.client_x, event.client_y))
-  }
-}
-
-fn tap(move: Move, spot: Spot) {
-  if move == :take_back and game.can_take_back { second_tap.guard_against(spot) }
-  game.make(move)
+// Every button on the road is one of these, so that both rules hold for it.
+pub view RoadButton(move: Move, children: view(), ...button) {
+  <button on.pointerdown={touch(event, move)} on.click={click(event, move)} ...>children()</button>
 }
 
 task listen {
@@ -56,8 +37,16 @@ fn come_down(event: browser.PointerEvent) {
   two_thumbs.come_down(is_finger(event), event.is_primary)
 }
 
+fn touch(event: PointerEvent, move: Move) {
+  if event.touch {
+    two_thumbs.follow(Finger { id: event.id, move, spot: Spot(event.client_x, event.client_y) })
+  }
+}
+
 fn slide(event: browser.PointerEvent) {
-  if is_finger(event) { two_thumbs.slide(event.pointer_id, Spot(event.client_x, event.client_y)) }
+  if is_finger(event) {
+    two_thumbs.slide(event.pointer_id, Spot(event.client_x, event.client_y))
+  }
 }
 
 fn lift(event: browser.PointerEvent) {
@@ -71,4 +60,14 @@ fn drop_if_dealt_with(event: MouseEvent) {
   if is_from_key or not (second_tap.is_under_way or two_thumbs.has_counted) { return }
   event.stop_propagation()
   event.prevent_default()
+}
+
+fn click(event: PointerEvent, move: Move) {
+  is_from_key = event.click_count == 0
+  if is_from_key { game.make(move) } else { tap(move, Spot(event.client_x, event.client_y)) }
+}
+
+fn tap(move: Move, spot: Spot) {
+  if move == :take_back and game.can_take_back { second_tap.guard_against(spot) }
+  game.make(move)
 }

@@ -1,10 +1,8 @@
 // A villager who has stopped the hero. The road waits until they've been heard.
-import widgets/dialog
 import ./art/portraits { CuePortrait, ItemPortrait, VillagerPortrait }
 import ./errand { Item }
-import ./held_keys { ignore_repeat }
 import ./journey { Message }
-import ./taps
+import ./road_dialog { RoadAlertDialog }
 import ./villagers { owner_of }
 import ./words
 
@@ -29,18 +27,16 @@ pub view Visitor(item: Item, message: Message, is_first: Bool, on.finish) {
   // Space presses a button when it's let go, which may be after the hearing.
   fn press(event: KeyEvent) {
     if event.key == " " and not @can_leave { event.prevent_default() }
-    ignore_repeat(event)
   }
 
   speech = words.speech(item, message)
 
-  <dialog.AlertDialog
+  <RoadAlertDialog
     class="parchment visitor"
     aria-labelledby="speaker"
     aria-describedby="speech"
     on.close={leave()}
     on.keydown={press(event)}
-    on.click={taps.after_click_on_dialog(event)}
   >
     <header>
       <VillagerPortrait owner={item}/>
@@ -67,7 +63,7 @@ pub view Visitor(item: Item, message: Message, is_first: Bool, on.finish) {
         :too_late(_) => "Walk on"
       }
     </button>
-  </dialog.AlertDialog>
+  </RoadAlertDialog>
 }
 
 // The same request in pictures.
