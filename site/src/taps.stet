@@ -21,20 +21,17 @@ pub view RoadButton(move: Move, children: view(), ...button) {
 
 task listen {
   document.on_pointerdown(event => come_down(event), capture: true)
-  document.on_pointermove(event => slide(event), capture: true)
+  document.on_pointermove(event => two_thumbs.slide(event), capture: true)
   document.on_pointerup(event => lift(event), capture: true)
-  document.on_pointercancel(event => two_thumbs.cancel(event.pointer_id), capture: true)
+  document.on_pointercancel(event => two_thumbs.forget(event), capture: true)
   document.on_mousedown(event => drop_if_dealt_with(event), capture: true)
   document.on_click(event => drop_if_dealt_with(event), capture: true)
   await until false
 }
 
-fn is_finger(event: browser.PointerEvent) -> Bool { event.pointer_type == "touch" }
-
 fn come_down(event: browser.PointerEvent) {
-  second_tap.come_down(Spot(event.client_x, event.client_y))
-  if second_tap.is_under_way { event.stop_propagation() }
-  two_thumbs.come_down(is_finger(event), event.is_primary)
+  second_tap.come_down(event)
+  two_thumbs.come_down(event)
 }
 
 fn touch(event: PointerEvent, move: Move) {
@@ -43,15 +40,8 @@ fn touch(event: PointerEvent, move: Move) {
   }
 }
 
-fn slide(event: browser.PointerEvent) {
-  if is_finger(event) {
-    two_thumbs.slide(event.pointer_id, Spot(event.client_x, event.client_y))
-  }
-}
-
 fn lift(event: browser.PointerEvent) {
-  if not is_finger(event) { return }
-  for finger in two_thumbs.lift(event.pointer_id) { tap(finger.move, finger.spot) }
+  for finger in two_thumbs.lift(event) { tap(finger.move, finger.spot) }
 }
 
 // This drops the mousedown as well as the click, since that would move the focus.
