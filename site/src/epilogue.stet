@@ -26,17 +26,17 @@ pub fn account(journey: Journey, errand: Errand) -> Text {
     return "{twist}You walked past its chance, {chance_words(errand.latest())}."
   }
 
-  deed = "You did it at {clock_time(used_ms)}"
+  did_it = "You did it at {clock_time(used_ms)}"
   if journey.too_late_to(errand) is some(purpose) and errand.twist_at() is some(stop) {
-    return "{deed}{mistake(journey, errand, used_ms)}. {owner_of(errand.item).name} came at "
+    return "{did_it}{mistake(journey, errand, used_ms)}. {owner_of(errand.item).name} came at "
       + "{clock_time(stop * stop_ms)}, too late to {purpose.name} it."
   }
 
   match journey.outcome(errand) {
-    :done => "{twist}{deed}, right on cue."
-    :wrongly_done if errand.is_canceled() => "{twist}{deed} all the same."
-    :wrongly_done => "{twist}{deed}, by the old request."
-    else => "{twist}{deed}{mistake(journey, errand, used_ms)}. "
+    :done => "{twist}{did_it}, right on cue."
+    :wrongly_done if errand.is_canceled() => "{twist}{did_it} all the same."
+    :wrongly_done => "{twist}{did_it}, by the old request."
+    else => "{twist}{did_it}{mistake(journey, errand, used_ms)}. "
       + "Its chance was {chance_words(errand.latest())}."
   }
 }

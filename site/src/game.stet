@@ -30,7 +30,7 @@ pub live conduct = @state.conduct()
 pub live road_renown = @state.road_renown()
 pub live is_watch_out = @state.is_watch_out()
 pub live recent_deed = @state.recent_deed()
-pub live can_take_back = @state.offer() is not none
+pub live offer = @state.offer()
 live is_walking = @state.is_walking()
 
 pub fn set_out(chosen: Route, friends_renown: Int? = none) {

@@ -20,7 +20,8 @@ pub view Highway() {
   live visit = game.journey.visit
 
   // It names the roadside, which a pause hides.
-  live narration = if game.halt == :pause { "" } else { game.recent_deed?.narration else "" }
+  live narration =
+    if game.halt != :pause and game.recent_deed is some(deed) { words.narration(deed) } else { "" }
 
   <div class="highway">
     <Stage/>
@@ -29,7 +30,7 @@ pub view Highway() {
     <Corner/>
     <div class="deed">
       <p class="narration" role="status">{@narration}</p>
-      if game.can_take_back { <TakeBackButton/> }
+      if game.offer is not none { <TakeBackButton/> }
     </div>
     <Controls/>
     match game.halt {

@@ -31,7 +31,7 @@ fn ignore_repeat(event: KeyEvent) {
 
 // A dialog hides the offer, so if there's one after a click on it, that click brought it up.
 fn after_click(event: PointerEvent) {
-  if event.click_count > 0 and game.can_take_back {
+  if event.click_count > 0 and game.offer is not none {
     second_tap.guard_against(Spot(event.client_x, event.client_y))
   }
 }

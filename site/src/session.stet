@@ -1,4 +1,5 @@
 // The state of the game, and everything that a player can do to it. game.stet keeps one of these.
+import ./deed { Act, Deed }
 import ./errand { Item }
 import ./journey { Journey, StepMs }
 import ./ledger { Walk }
@@ -8,18 +9,13 @@ import ./road { Road }
 import ./route { Route }
 import ./scene { stop_ms }
 import ./signposts { Mark, Score, Side, Signposts }
-import ./words
 
-const narration_ms = 2500
 const glance_ms = 1500
 
 pub type Screen = title | road | ending
 
 // Why the player has stopped the road.
 pub type Halt = satchel | pause
-
-// What the hero has just done with an item.
-pub data Deed { item: Item, narration: Text, at_ms: Int, can_take_back: Bool }
 
 // What a step along the road may come to. A chance isn't one of them.
 pub type Encounter = villager | castle(Walk)
@@ -78,7 +74,7 @@ pub type Session {
       and @to_beat == old @to_beat
   }
   // What can be taken back is the deed that the line tells of, and no villager has answered it.
-  claim if @last_deed is some(deed) and deed.can_take_back {
+  claim if @last_deed is some(deed) and deed.act is :spent(_) and not deed.is_offer_withdrawn {
     @journey.used_at_ms.get(deed.item) == deed.at_ms and not @journey.was_found_spent(deed.item)
   }
   // Nothing else makes an offer or ends one. A pause and a villager only hide it.
@@ -120,22 +116,24 @@ pub fn Session.road_renown(self) -> Int { @conduct().renown() }
 
 pub fn Session.recent_deed(self) -> Deed? {
   deed = try @last_deed
-  if @journey.elapsed_ms < deed.at_ms + narration_ms { deed } else { none }
+  if deed.is_recent(@journey.elapsed_ms) { deed } else { none }
 }
 
-// The item that the player is being offered back.
+// The item that the player can take back now. The offer is hidden while the road is stopped.
 pub fn Session.offer(self) -> Item? {
   claim every item: Item {
     (result == item)
       == (@is_walking()
         and @last_deed is some(deed)
         and deed.item == item
-        and deed.can_take_back
+        and deed.act is :spent(_)
+        and not deed.is_offer_withdrawn
         and @journey.elapsed_ms - deed.at_ms < 2500)
   }
 
-  deed = try @recent_deed()
-  if deed.can_take_back and @is_walking() { deed.item } else { none }
+  if not @is_walking() { return none }
+  deed = try @last_deed
+  deed.offer(@journey.elapsed_ms)
 }
 
 pub fn Session.set_out(
@@ -202,14 +200,14 @@ pub fn Session.stop_for(edit self, reason: Halt) {
   claim @halt == if old @is_walking() { some(reason) } else { old @halt }
   claim if old @is_walking() and reason == :satchel {
     identical(self, Session { ..old self, halt: @halt, last_deed: @last_deed })
-      and @last_deed == (old @last_deed).map(deed => Deed { ..deed, can_take_back: false })
+      and @last_deed == (old @last_deed).map(deed => Deed { ..deed, is_offer_withdrawn: true })
   } else {
     identical(self, Session { ..old self, halt: @halt })
   }
 
   if not @is_walking() { return }
   @halt = reason
-  if reason == :satchel and edit @last_deed is some(deed) { deed.can_take_back = false }
+  if reason == :satchel and edit @last_deed is some(deed) { deed.is_offer_withdrawn = true }
 }
 
 pub fn Session.walk_on(edit self) {
@@ -250,22 +248,14 @@ pub fn Session.use_item(edit self, item: Item) -> Bool {
   claim @road_renown() == old @road_renown() - if result and not was_asked { 5 } else { 0 }
 
   if @halt != :satchel { return false }
-  narration = match @journey.use_item(item) {
-    :used => words.narration(item, @journey.scene())
-    :stray => {
-      @idle_satchel_count += 1
-      words.stray(item)
-    }
+  act = match @journey.use_item(item) {
+    :used => Act.spent(@journey.scene())
+    :stray => Act.put_back
     :refused => return false
   }
 
-  @last_deed = Deed {
-    item,
-    narration,
-    at_ms: @journey.elapsed_ms,
-    can_take_back: @journey.is_spent(item),
-  }
-
+  if act == :put_back { @idle_satchel_count += 1 }
+  @last_deed = Deed { item, act, at_ms: @journey.elapsed_ms }
   @halt = none
   true
 }
@@ -319,7 +309,7 @@ pub fn Session.advance(edit self, step_ms: StepMs) -> Encounter? {
   claim if old @last_deed is some(deed)
       and was_walking
       and @journey.visit?.errand.item == deed.item {
-    @last_deed == Deed { ..deed, can_take_back: false }
+    @last_deed == Deed { ..deed, is_offer_withdrawn: true }
   } else {
     @last_deed == old @last_deed
   }
@@ -351,6 +341,9 @@ pub fn Session.advance(edit self, step_ms: StepMs) -> Encounter? {
 
   // Finding their item spent, a villager keeps back their news. If the item came back, the hero
   // would be judged by words that they never heard.
-  if edit @last_deed is some(deed) and deed.item == visit.errand.item { deed.can_take_back = false }
+  if edit @last_deed is some(deed) and deed.item == visit.errand.item {
+    deed.is_offer_withdrawn = true
+  }
+
   :villager
 }

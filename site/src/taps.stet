@@ -58,6 +58,6 @@ fn click(event: PointerEvent, move: Move) {
 }
 
 fn tap(move: Move, spot: Spot) {
-  if move == :take_back and game.can_take_back { second_tap.guard_against(spot) }
+  if move == :take_back and game.offer is not none { second_tap.guard_against(spot) }
   game.make(move)
 }

@@ -1,7 +1,8 @@
 // Puts errands into sentences.
+import ./deed { Deed }
 import ./errand { Item, Wish }
 import ./journey { Message }
-import ./scene { Scene, stop_ms, stop_seconds }
+import ./scene { stop_ms, stop_seconds }
 import ./villagers { owner_of }
 
 // The time as the hero's watch shows it, such as 1:05.
@@ -11,7 +12,7 @@ pub fn signed(points: Int) -> Text {
   if points > 0 { "+{points}" } else { "{points}" }
 }
 
-table deed(item: Item) -> Str {
+table verb_for(item: Item) -> Str {
   :apple   => "feed the apple to"
   :brush   => "brush"
   :coin    => "leave the coin at"
@@ -39,22 +40,21 @@ pub fn cue_words(wish: Wish) -> Text {
   }
 }
 
-pub fn request(item: Item, wish: Wish) -> Text { "{deed(item)} {cue_words(wish)}" }
+pub fn request(item: Item, wish: Wish) -> Text { "{verb_for(item)} {cue_words(wish)}" }
 
 pub fn heading(item: Item, wish: Wish) -> Text {
   text = request(item, wish)
   text[..1].upper_ascii() + text[1..]
 }
 
-// What the hero does with an item in this scene, whether or not it's the right one.
-pub fn narration(item: Item, scene: Scene) -> Text {
-  if item.way == :time { return "You {deed(item)}." }
+// What the hero did with an item, whether or not it was the right moment.
+pub fn narration(deed: Deed) -> Text {
+  item = deed.item
+  :spent(scene) = deed.act else return "Nobody has asked about the {item.name}, so you put it back."
+  if item.way == :time { return "You {verb_for(item)}." }
   is_for_creature = item.way == :creature or item == :net
-  "You {deed(item)} the {if is_for_creature { scene.creature.words() } else { scene.place.words() }}."
-}
-
-pub fn stray(item: Item) -> Text {
-  "Nobody has asked about the {item.name}, so you put it back."
+  target = if is_for_creature { scene.creature.words() } else { scene.place.words() }
+  "You {verb_for(item)} the {target}."
 }
 
 // What a villager says: any chatter, and then the sentence that matters.

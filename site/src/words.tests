@@ -24,4 +24,4 @@ test "a villager who comes back gives the new wording, or none" {
     == "Never mind about the letter. Leave that errand undone."
 }
 
-test "every deed names its item" (item: Item) { expect deed(item).contains(item.name) }
+test "every verb names its item" (item: Item) { expect verb_for(item).contains(item.name) }
