@@ -20,8 +20,11 @@ pub view Highway() {
   live visit = game.journey.visit
 
   // It names the roadside, which a pause hides.
-  live narration =
-    if game.halt != :pause and game.recent_deed is some(deed) { words.narration(deed) } else { "" }
+  live narration = if game.halt != :pause and game.recent_deed is some(deed) {
+    words.narration(deed)
+  } else {
+    ""
+  }
 
   <div class="highway">
     <Stage/>
