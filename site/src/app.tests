@@ -1,5 +1,7 @@
 import test_tabs { css, open_tab, wait }
-import ./player { has_visitor, hear_out, hold, is_in_window, set_out }
+import ./helpers/player { hear_out, hold, set_out }
+import ./helpers/readings { has_visitor }
+import ./helpers/windows { is_in_window }
 
 with test_tabs
 

@@ -1,8 +1,8 @@
 import test_tabs { css }
-import ./player {
-  answer_to_sign, bill_rows, final_renown, good_walk, set_out, sort_sign, use_at, use_item,
-  walk_to_the_end, walk_until, walk_using,
+import ./helpers/player {
+  good_walk, set_out, sort_sign, use_at, use_item, walk_to_the_end, walk_until, walk_using,
 }
+import ./helpers/readings { answer_to_sign, bill_rows, final_renown }
 
 with test_tabs
 

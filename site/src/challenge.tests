@@ -1,7 +1,8 @@
 import json
 import test_tabs { BrowserTab, css }
+import ./helpers/player { good_walk, open_link, set_out, walk_using }
+import ./helpers/readings { practice, standing }
 import ./ledger { Record }
-import ./player { good_walk, open_link, practice, set_out, standing, walk_using }
 import ./route { road_count }
 
 with test_tabs

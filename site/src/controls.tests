@@ -1,7 +1,6 @@
 import test_tabs { BrowserTab, css, wait }
-import ./player {
-  answer_to_sign, has_visitor, hear_out, hold, is_on_road, pass_stops, set_out, tally, use_item,
-}
+import ./helpers/player { hear_out, hold, open_link, pass_stops, set_out, use_item }
+import ./helpers/readings { answer_to_sign, has_visitor, is_on_road, tally }
 
 with test_tabs
 
@@ -149,7 +148,7 @@ test "a journey that's given up leaves nothing behind for the next" {
 }
 
 test "a frame moves the road by a quarter of a second at most" {
-  tab = player.open_link()
+  tab = open_link()
   tab.set_frame_rate(1)
   tab.click(css(".shared"))
   wait(10s)

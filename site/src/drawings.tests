@@ -4,7 +4,7 @@ import ./art/landscape { Roadside }
 import ./art/patterns { Patterns }
 import ./art/portraits { CuePortrait, ItemPortrait, ScenePortrait }
 import ./errand { Item }
-import ./samples { scene_of }
+import ./helpers/samples { scene_of }
 import ./scene { Animal, Coat, Landmark, Roof }
 
 const features = [

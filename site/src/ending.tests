@@ -1,8 +1,7 @@
 import test_tabs { BrowserTab, css, wait }
-import ./layout { any_overlap, windows }
-import ./player {
-  answer_to_sign, is_on_road, pass_stops, set_out, use_item, walk_to_the_end, walk_using,
-}
+import ./helpers/player { open_link, pass_stops, set_out, use_item, walk_to_the_end, walk_using }
+import ./helpers/readings { answer_to_sign, is_on_road }
+import ./helpers/windows { any_overlap, windows }
 
 with test_tabs
 
@@ -109,7 +108,7 @@ test "keys that are still being pressed don't leave the report, but its buttons 
 
 test "renown, the bill, the bests and a challenge fit every window, under the longest verdict" {
   set_time_limit(5m)
-  tab = player.open_link("stroll-9&beat=-99999")
+  tab = open_link("stroll-9&beat=-99999")
   tab.store(:local, "record", `{"bests":[["stroll",1000],["trek",-1000],["quest",1999]]}`)
   for (width, height) in windows {
     tab.resize(width, height)

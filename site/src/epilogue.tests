@@ -1,5 +1,5 @@
+import ./helpers/samples { blow_horn, canceled_letter, changed_apple, grab_hen, sample_journey }
 import ./report { Recall }
-import ./samples { blow_horn, canceled_letter, changed_apple, grab_hen, sample_journey }
 
 fn verdict_on(place: Int, creature: Int, time: Int) -> Text {
   verdict(Recalls {

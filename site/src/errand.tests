@@ -1,4 +1,6 @@
-import ./samples { blow_horn, canceled_letter, changed_apple, grab_hen, plain_scene, scene_of }
+import ./helpers/samples {
+  blow_horn, canceled_letter, changed_apple, grab_hen, plain_scene, scene_of,
+}
 
 test "the hen has to be speckled, a hen and at a well, under any roof" {
   expect grab_hen.outcome_if_run(6, scene_of(:speckled, :hen, :red, :well)) == :done

@@ -1,6 +1,6 @@
 // Wherever the player is on the road, holding a key does just what tapping it would have done.
 import test_tabs { BrowserTab, css, wait }
-import ./player { hold, pass_stops, set_out, use_item }
+import ./helpers/player { hold, pass_stops, set_out, use_item }
 
 with test_tabs
 

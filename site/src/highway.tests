@@ -1,6 +1,7 @@
 import test_tabs { css, open_tab, wait }
+import ./helpers/player { hear_out, next_stop, set_out }
+import ./helpers/readings { has_visitor, is_on_road, road_renown, roadside }
 import ./planner
-import ./player { has_visitor, hear_out, is_on_road, next_stop, road_renown, roadside, set_out }
 import ./route { Route }
 
 with test_tabs

@@ -5,10 +5,12 @@ import test_tabs { BrowserTab, css, wait }
 import ./atlas { Atlas }
 import ./cue { Cue }
 import ./errand { Errand, Span, Wish }
+import ./helpers/fake_speaker { FakeSpeaker }
+import ./helpers/player { hear_out, set_out, use_item }
+import ./helpers/readings { answer_to_sign, has_visitor, roadside }
+import ./helpers/samples { one_stop, plain_scene, scene_of }
 import ./planner
-import ./player { answer_to_sign, has_visitor, hear_out, roadside, set_out }
 import ./route { Route }
-import ./samples { one_stop, plain_scene, scene_of }
 import ./scene { Scene }
 import ./speaker { Speaker }
 
@@ -20,12 +22,6 @@ shared type FakeAtlas { scenes: List<Scene> = [], errands: List<Errand> = [] }
 
 FakeAtlas is Atlas {
   fn look_up(self, _route: Route) -> (List<Scene>, List<Errand>) { (@scenes, @errands) }
-}
-
-pub shared type FakeSpeaker { pub notes: List<F64> = [] }
-
-pub FakeSpeaker is Speaker {
-  fn play(edit self, frequencies: [F64]) { @notes.extend(frequencies) }
 }
 
 const scenes: List<Scene> = [
@@ -200,7 +196,7 @@ test "an errand that's done, or wrongly done, looks and sounds like one that's m
   uses = [(4, "Net"), (5, "Letter"), (6, "Apple"), (8, "Horn"), (10, "Coin")]
   expect_no_hint((tab, stop) => {
     (_, label) = uses.first_where(use => use.0 == stop) else return List<Text>()
-    player.use_item(tab, label)
+    use_item(tab, label)
     reader.markup(tab, "main")
   })
 }

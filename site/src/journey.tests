@@ -1,4 +1,6 @@
-import ./samples { blow_horn, grab_hen, sample_errands, sample_journey, sample_road, walk_to }
+import ./helpers/samples {
+  blow_horn, grab_hen, sample_errands, sample_journey, sample_road, walk_to,
+}
 
 fn outcomes(journey: Journey) -> List<Outcome> {
   sample_errands.map(errand => journey.outcome(errand))

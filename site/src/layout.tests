@@ -2,9 +2,11 @@
 import test_tabs { BoundingBox, css, wait }
 import ./atlas { Atlas }
 import ./errand { Errand, Wish }
-import ./player { is_in_dialog, is_satchel_open, pass_stops, set_out, use_item, walk_to_the_end }
+import ./helpers/player { pass_stops, set_out, use_item, walk_to_the_end }
+import ./helpers/readings { is_satchel_open }
+import ./helpers/samples { one_stop, plain_scene, scene_of }
+import ./helpers/windows { any_overlap, is_in_dialog, windows, windows_and_slits }
 import ./route { Route }
-import ./samples { one_stop, plain_scene, scene_of }
 import ./scene { Scene }
 
 with test_tabs
@@ -31,16 +33,6 @@ test "on a phone that's held sideways, a tap that was meant for the road doesn't
   tab.pointer_down()
   tab.pointer_up()
   expect tab.count(css(".this-journey")) == 1
-}
-
-// Phones either way up, with and without the browser's bars, and then larger windows.
-pub const windows = [
-  (320, 460), (320, 568), (340, 600), (375, 550), (390, 844), (568, 280), (568, 320), (640, 360),
-  (667, 375), (700, 340), (844, 390), (932, 430), (640, 480), (600, 800), (1024, 520), (1280, 800),
-]
-
-pub fn any_overlap(boxes: [BoundingBox], others: [BoundingBox]) -> Bool {
-  boxes.any(box => others.any(other => box.overlaps(other)))
 }
 
 test "in no window does a button that leaves the report come up where one of the road's was" {
@@ -104,8 +96,6 @@ test "in no window does anything cover the sign, the creature or the lower half 
 
   expect covered == []
 }
-
-pub const windows_and_slits = windows[..] + [(426, 230), (320, 230)]
 
 test "in every window, the satchel opens showing where the hero is, however it's opened" {
   set_time_limit(120s)

@@ -1,7 +1,6 @@
 import test_tabs { BrowserTab, css, open_tab }
-import ./player {
-  final_renown, forget, give_up, good_walk, practice, set_out, standing, walk_using,
-}
+import ./helpers/player { forget, give_up, good_walk, open_link, set_out, walk_using }
+import ./helpers/readings { final_renown, practice, standing }
 
 with test_tabs
 
@@ -76,7 +75,7 @@ test "a road counts once, though it's forgotten in one tab while it's walked in 
 }
 
 test "a tab that hasn't heard of another's walk still knows its road" {
-  tab = player.open_link()
+  tab = open_link()
   tab.store(:local, "record", `{"known":[{"length":"stroll","number":9}]}`, is_heard: false)
   tab.click(css(".shared"))
   walk_using(tab, [])
@@ -85,7 +84,7 @@ test "a tab that hasn't heard of another's walk still knows its road" {
 
 test "with no room to save, the road is clear, the end says so, and a second walk is practice" {
   set_time_limit(120s)
-  tab = player.open_link()
+  tab = open_link()
   tab.set_storage_full(true)
   tab.click(css(".shared"))
   expect not tab.screen().contains("saved")
@@ -122,7 +121,7 @@ fn walk_market_lane(tab: BrowserTab) -> Text {
 test "the page picks the one road that isn't known, and then goes on to practice" {
   set_time_limit(120s)
   (number, is_heard) = each((500, true), (1, false))
-  tab = player.open_link()
+  tab = open_link()
   tab.store(:local, "record", json.encode(knowing_all_but([number])), is_heard: is_heard)
   expect walk_market_lane(tab) == "Journey’s end · Market Lane no. {number}"
   expect standing(tab) == ["A new best!"]
@@ -215,7 +214,7 @@ test "however two tabs take turns, the record holds just one first walk of each 
 }
 
 test "with no room to save, the first screen says so once a save has failed" {
-  tab = player.open_link()
+  tab = open_link()
   tab.set_storage_full(true)
   tab.reload()
   expect not tab.screen().contains("saved") and tab.count(css(".shared .mark")) == 0

@@ -1,9 +1,9 @@
 import test_tabs { BrowserTab, css }
 import ./errand { Wish }
+import ./helpers/player { set_out, walk_using }
+import ./helpers/samples { one_stop, speckled_hen, walk_to }
 import ./planner
-import ./player { set_out, walk_using }
 import ./route { Route }
-import ./samples { one_stop, speckled_hen, walk_to }
 import ./scene { stop_ms }
 
 with test_tabs

@@ -1,5 +1,5 @@
 import test_tabs { BrowserTab, css, open_tab }
-import ./player { pass_stops, set_out, walk_using }
+import ./helpers/player { good_walk, open_link, pass_stops, set_out, walk_using }
 import ./report { Recalls }
 
 with test_tabs
@@ -80,13 +80,13 @@ test "whatever count was saved, a journey ends and the totals then show" {
 }
 
 test "totals that were saved before there was renown open with no best, and are added to" {
-  tab = player.open_link()
+  tab = open_link()
   tab.store(:local, "record", two_journeys)
   tab.reload()
   expect tab.is_visible("Over 2 journeys") and shares(tab) == ["1 of 4", "2 of 4", "3 of 4"]
   expect not tab.screen().contains("Best:")
   tab.click(css(".shared"))
-  walk_using(tab, player.good_walk)
+  walk_using(tab, good_walk)
   tab.click("Back to the village")
   expect tab.is_visible("Over 3 journeys") and shares(tab) == ["2 of 5", "3 of 5", "4 of 5"]
   expect tab.is_visible("Best: 325, Squire")

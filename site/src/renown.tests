@@ -1,7 +1,6 @@
 import test_tabs { css, wait }
-import ./player {
-  good_walk, has_visitor, hear_out, is_on_road, road_renown, roadside, set_out, sort_sign, use_item,
-}
+import ./helpers/player { good_walk, hear_out, set_out, sort_sign, use_item }
+import ./helpers/readings { has_visitor, is_on_road, road_renown, roadside }
 
 with test_tabs
 

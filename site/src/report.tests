@@ -1,4 +1,4 @@
-import ./samples { canceled_letter, changed_apple, sample_journey }
+import ./helpers/samples { canceled_letter, changed_apple, sample_journey }
 
 fn share(done: Int, asked: Int) -> Recall { Recall { done, asked } }
 

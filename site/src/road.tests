@@ -1,4 +1,4 @@
-import ./samples {
+import ./helpers/samples {
   blow_horn, canceled_letter, changed_apple, grab_hen, plain_scene, sample_errands, sample_road,
   sample_scenes, scene_of,
 }

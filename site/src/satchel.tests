@@ -1,8 +1,8 @@
 import test_tabs { css, wait }
-import ./player {
-  has_visitor, is_in_dialog, is_satchel_open, next_stop, pass_stops, road_renown, roadside, set_out,
-  tap_at, use_item, walk_until,
-}
+import ./helpers/player { next_stop, pass_stops, set_out, use_item, walk_until }
+import ./helpers/readings { has_visitor, is_satchel_open, road_renown, roadside }
+import ./helpers/touches { tap_at }
+import ./helpers/windows { is_in_dialog }
 
 with test_tabs
 

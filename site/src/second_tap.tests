@@ -1,10 +1,8 @@
 // A second tap on whatever came up under the first. These run in Chromium.
 import test_tabs { BoundingBox, BrowserTab, css, wait }
-import ./player {
-  final_renown, has_offer, is_satchel_open, road_renown, set_out_by_touch, tally, tap_at, use_at,
-  walk_to_the_end,
-}
-import ./two_thumbs { buttons, scenery, set_out_to_offer }
+import ./helpers/player { use_at, walk_to_the_end }
+import ./helpers/readings { final_renown, has_offer, is_satchel_open, road_renown, tally }
+import ./helpers/touches { buttons, scenery, set_out_by_touch, set_out_to_offer, tap_at }
 
 with test_tabs
 

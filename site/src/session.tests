@@ -1,5 +1,5 @@
+import ./helpers/samples { sample_road }
 import ./report { Recall, Recalls }
-import ./samples { sample_road }
 import ./scene { stop_ms }
 
 const lane = Route { length: :stroll, number: 1 }

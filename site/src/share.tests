@@ -1,5 +1,5 @@
 import test_tabs { css }
-import ./player { next_stop, set_out, walk_to_the_end }
+import ./helpers/player { next_stop, set_out, walk_to_the_end }
 
 with test_tabs
 

@@ -1,8 +1,7 @@
 import test_tabs { css, open_tab, role, wait }
-import ./hints { FakeSpeaker }
-import ./player {
-  answer_to_sign, has_visitor, hear_out, is_satchel_open, use_item, walk_to_the_end, walk_until,
-}
+import ./helpers/fake_speaker { FakeSpeaker }
+import ./helpers/player { hear_out, use_item, walk_to_the_end, walk_until }
+import ./helpers/readings { answer_to_sign, has_visitor, is_satchel_open }
 import ./speaker { Speaker }
 
 with test_tabs

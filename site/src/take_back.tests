@@ -1,11 +1,12 @@
 // Taking back an item that was chosen by a slip, on Market Lane no. 9.
 import test_tabs { BrowserTab, css, wait }
-import ./layout { any_overlap, windows }
-import ./player {
-  bill_rows, final_renown, has_offer, hear_out, is_in_window, is_on_road, is_satchel_open,
-  pass_stops, road_renown, roadside, set_out, use_at, use_item, walk_to_the_end, walk_until,
-  watch_ms,
+import ./helpers/player {
+  hear_out, pass_stops, set_out, use_at, use_item, walk_to_the_end, walk_until,
 }
+import ./helpers/readings {
+  bill_rows, final_renown, has_offer, is_on_road, is_satchel_open, road_renown, roadside, watch_ms,
+}
+import ./helpers/windows { any_overlap, is_in_window, windows }
 
 with test_tabs
 

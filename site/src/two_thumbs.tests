@@ -1,16 +1,14 @@
 // Several fingers on the screen at once. These run in Chromium.
 import test_tabs { BrowserTab, css, role, wait }
-import ./player {
-  answer_to_sign, is_satchel_open, road_renown, set_out_by_touch, tally, tap_at, walk_until,
-}
+import ./helpers/player { walk_until }
+import ./helpers/readings { is_satchel_open, road_renown, tally }
+import ./helpers/touches { buttons, scenery, set_out_by_touch, set_out_to_offer, tap_at }
 
 with test_tabs
 
 fn touch(tab: BrowserTab, target: Str, finger: Int) {
   tab.finger_down(target, 20.0, 20.0, finger: finger)
 }
-
-pub const scenery = css(".highway > .landscape")
 
 test "Left and Satchel both count when two thumbs are down at once" {
   set_time_limit(120s)
@@ -36,17 +34,6 @@ test "a finger that rests on the scenery loses no tap, and doesn't spoil the nex
   tab.finger_up(finger: 1)
   tab.tap("Watch")
   expect tally(tab) == ["-1", "1"] and tab.count(css(".watch")) == 1
-}
-
-pub const buttons = ["Left", "Right", "Watch", "Satchel", "Take it back", "Pause", "Mute"]
-
-// Every button has something to do here, where the sign says right and the net is offered back.
-pub fn set_out_to_offer() -> BrowserTab {
-  tab = set_out_by_touch(390, 844)
-  walk_until(tab, 3.75s)
-  for key in ["space", "n"] { tab.press(key) }
-  expect answer_to_sign(tab) == "right" and road_renown(tab) == "-1"
-  tab
 }
 
 // Each of these buttons has counted once, and no other has. A sign takes only its first answer, and

@@ -1,9 +1,10 @@
 import test_tabs { BrowserTab, css, wait }
 import ./errand { Item }
-import ./layout { windows_and_slits }
-import ./player {
-  has_visitor, hear_out, is_in_dialog, is_on_road, pass_stops, set_out, use_item, walk_to_visitor,
+import ./helpers/player {
+  hear_out, pass_stops, set_out, use_item, walk_to_the_end, walk_to_visitor,
 }
+import ./helpers/readings { has_visitor, is_on_road }
+import ./helpers/windows { is_in_dialog, windows_and_slits }
 
 with test_tabs
 
@@ -60,7 +61,7 @@ test "an item that was put back isn't spent, so its errand can still be changed 
   pass_stops(tab, 5)
   expect time_on_watch(tab) == "1:06"
   use_item(tab, "Horn")
-  player.walk_to_the_end(tab)
+  walk_to_the_end(tab)
   expect tab.texts(css(".outcome"))[3] == "Done"
 }
 

@@ -1,4 +1,4 @@
-import ./samples { blow_horn, canceled_letter, changed_apple, grab_hen }
+import ./helpers/samples { blow_horn, canceled_letter, changed_apple, grab_hen }
 
 test "the watch shows whole seconds" {
   expect [0, 999, 9000, 59_999, 65_000].map(ms => clock_time(ms))

@@ -1,6 +1,8 @@
 // Whole games, played by a hero with a perfect memory who goes only by the words on the page.
 import test_tabs { BrowserTab, css }
-import ./player { is_on_road, next_stop, roadside }
+import ./errand { Item }
+import ./helpers/player { next_stop, set_out, use_item }
+import ./helpers/readings { bill_rows, is_on_road, roadside }
 
 with test_tabs
 
@@ -33,7 +35,7 @@ fn play_perfectly(tab: BrowserTab) {
     due = notes.keys().filter(label => is_due(notes[label], scene, time))
     expect due.size <= 1
     for label in due {
-      player.use_item(tab, label)
+      use_item(tab, label)
       _ = notes.swap_remove(label)
     }
 
@@ -47,7 +49,7 @@ test "doing just what the villagers say gets every errand right" {
   set_time_limit(120s)
   (code, done, dropped) =
     each(("stroll-9", "3", "1"), ("trek-500", "6", "2"), ("quest-999", "9", "3"))
-  tab = player.set_out(code)
+  tab = set_out(code)
   play_perfectly(tab)
   expect tab.texts(css("h1")) == ["You remembered every errand"]
   expect tab.texts(css(".outcomes dd")) == [done, "0", "0", dropped, "0"]
@@ -55,7 +57,7 @@ test "doing just what the villagers say gets every errand right" {
 
 test "a hero who uses each item at once finds that every villager who comes back is too late" {
   set_time_limit(120s)
-  tab = player.set_out("quest-999")
+  tab = set_out("quest-999")
   var asked = 0, too_late = 0
   while is_on_road(tab) {
     said = next_stop(tab) else continue
@@ -65,7 +67,7 @@ test "a hero who uses each item at once finds that every villager who comes back
     }
 
     item = Item.all.first_where(item => said.contains(item.name)) else panic("no item is named")
-    player.use_item(tab, item.label)
+    use_item(tab, item.label)
     asked += 1
   }
 
@@ -78,14 +80,14 @@ test "a hero who uses each item at once finds that every villager who comes back
 
 test "random clicks and keys never break the page" {
   set_time_limit(120s)
-  tab = player.set_out("trek-1")
+  tab = set_out("trek-1")
   for _ in 0..3 { _ = next_stop(tab) }
   tab.run_random_steps(80)
 }
 
 test "a hero who spends and takes back every item at every stop loses just five each time" {
   set_time_limit(5m)
-  tab = player.set_out("quest-999")
+  tab = set_out("quest-999")
   var asked = List<Text>(), slips = 0
   while is_on_road(tab) {
     if not asked.is_empty() {
@@ -105,6 +107,6 @@ test "a hero who spends and takes back every item at every stop loses just five 
   }
 
   expect asked.size == 12 and tab.texts(css(".outcomes dd")) == ["0", "9", "0", "3", "0"]
-  expect player.bill_rows(tab)[1..]
+  expect bill_rows(tab)[1..]
     == ["{slips} satchels closed with nothing spent {-5 * slips}", "3 errands rightly dropped +150"]
 }

@@ -1,8 +1,8 @@
 // Scenes and errands that are written by hand, for the tests of several files.
-import ./errand { Errand, Item, Span, Wish }
-import ./journey { Journey }
-import ./road { Road }
-import ./scene { Animal, Coat, Creature, Landmark, Place, Roof, Scene }
+import ../errand { Errand, Item, Span, Wish }
+import ../journey { Journey }
+import ../road { Road }
+import ../scene { Animal, Coat, Creature, Landmark, Place, Roof, Scene }
 
 pub const speckled_hen = Creature { coat: :speckled, animal: :hen }
 pub const black_goat = Creature { coat: :black, animal: :goat }

@@ -1,0 +1,45 @@
+// What a player can read on the page. None of these changes anything.
+import test_tabs { BrowserTab, css }
+
+pub fn is_on_road(tab: BrowserTab) -> Bool { tab.count(css(".highway")) == 1 }
+pub fn has_visitor(tab: BrowserTab) -> Bool { tab.count(css(".visitor")) == 1 }
+pub fn is_satchel_open(tab: BrowserTab) -> Bool { tab.count(css(".satchel")) == 1 }
+pub fn has_offer(tab: BrowserTab) -> Bool { tab.is_visible("Take it back") }
+
+pub fn roadside(tab: BrowserTab) -> Text {
+  tab.attribute(css(".highway .roadside"), "aria-label") else panic("the scene has no name")
+}
+
+// A look at the watch would cost renown, so this goes by the dusk, which deepens with each step.
+pub fn watch_ms(tab: BrowserTab) -> Int {
+  opacity = tab.attribute(css("[fill='url(#dusk)']"), "opacity") else panic("there's no dusk")
+  progress = (opacity.to_float() else panic("the dusk isn't a number")).sqrt()
+  (90_000.0 * progress).round().to_int_clamped(0, 90_000)
+}
+
+// Works out which key the sign calls for, from its words.
+pub fn answer_to_sign(tab: BrowserTab) -> Text {
+  sign = tab.attribute(css(".signpost [role=img]"), "aria-label") else panic("the sign has no name")
+  is_left = match sign.words().list() {
+    ["Left", left, _, _, right, _] => (left.to_int() else 0) < (right.to_int() else 0)
+    ["A", "sign", "says", side] => side == "left"
+    ["A", "goblin", "says", side] => side == "right"
+    else => panic("what does “{sign}” mean?")
+  }
+
+  if is_left { "left" } else { "right" }
+}
+
+// The renown and the streak.
+pub fn tally(tab: BrowserTab) -> List<Text> { tab.texts(css(".tally dd")) }
+
+pub fn road_renown(tab: BrowserTab) -> Text { tab.texts(css(".tally dd"))[0] }
+
+pub fn final_renown(tab: BrowserTab) -> Text { tab.texts(css(".arrival .renown"))[0] }
+
+pub fn bill_rows(tab: BrowserTab) -> List<Text> { tab.texts(css(".bill tbody tr")) }
+
+// What the last screen says of practice, the best and the friend.
+pub fn standing(tab: BrowserTab) -> List<Text> { tab.texts(css(".standing p")) }
+
+pub const practice = "You’d walked this road before, so this was practice."

@@ -1,0 +1,29 @@
+// The windows that the page has to fit, and what it is to fit one.
+import test_tabs { BoundingBox, BrowserTab, css }
+
+// Phones either way up, with and without the browser's bars, and then larger windows.
+pub const windows = [
+  (320, 460), (320, 568), (340, 600), (375, 550), (390, 844), (568, 280), (568, 320), (640, 360),
+  (667, 375), (700, 340), (844, 390), (932, 430), (640, 480), (600, 800), (1024, 520), (1280, 800),
+]
+
+pub const windows_and_slits = windows[..] + [(426, 230), (320, 230)]
+
+pub fn any_overlap(boxes: [BoundingBox], others: [BoundingBox]) -> Bool {
+  boxes.any(box => others.any(other => box.overlaps(other)))
+}
+
+pub fn is_in_window(tab: BrowserTab, target: Str, width: Int, height: Int) -> Bool {
+  tab.bounding_boxes(target).all(
+    box => box.x >= 0.0
+      and box.x + box.width <= F64(width)
+      and box.y >= 0.0
+      and box.y + box.height <= F64(height)
+  )
+}
+
+// Whether all of the target is inside the dialog's frame, and so isn't scrolled out of view.
+pub fn is_in_dialog(tab: BrowserTab, target: Str) -> Bool {
+  (frame, box) = (tab.bounding_box(css("dialog")), tab.bounding_box(target))
+  frame.y <= box.y and box.y + box.height <= frame.y + frame.height
+}
