@@ -1,14 +1,10 @@
 import json
 import test_tabs { BrowserTab, css }
 import ./helpers/player { good_walk, open_link, set_out, walk_using }
-import ./helpers/readings { practice, standing }
-import ./ledger { Record }
-import ./route { road_count }
+import ./helpers/readings { link_mark, practice, standing }
+import ./helpers/samples { knowing_all_but }
 
 with test_tabs
-
-// What the link's button adds to the road's name.
-fn offer(tab: BrowserTab) -> List<Text> { tab.texts(css(".shared .mark")) }
 
 fn copied_query(tab: BrowserTab) -> Text {
   tab.click("Challenge a friend to this road")
@@ -34,7 +30,7 @@ test "a friend's first walk ends by saying who won" {
     (400, "Your friend wins by 75."),
   )
   tab = open_link("stroll-9&beat={beat}")
-  expect offer(tab) == ["{beat} renown to beat"]
+  expect link_mark(tab) == ["{beat} renown to beat"]
   tab.click(css(".shared"))
   walk_using(tab, good_walk)
   expect standing(tab) == ["A new best!", ending]
@@ -52,13 +48,8 @@ test "the next road says nothing of the friend" {
 }
 
 test "the friend's very road says nothing of them, if it's reached by another button" {
-  var record = Record()
-  for number in 1..=road_count {
-    if number != 9 { _ = record.begin_walk(Route { length: :stroll, number }) }
-  }
-
   tab = open_link("stroll-9&beat=300")
-  tab.store(:local, "record", json.encode(record))
+  tab.store(:local, "record", json.encode(knowing_all_but([9])))
   tab.click(css(".roads button:not(.shared)", showing: "Walk Market Lane"))
   walk_using(tab, [])
   expect tab.has_text(css("hgroup"), "no. 9") and standing(tab) == ["A new best!"]
@@ -67,9 +58,9 @@ test "the friend's very road says nothing of them, if it's reached by another bu
 test "a road that's known is offered as practice, with no friend and a plain link" {
   set_time_limit(120s)
   walk_using(set_out(), [])
-  expect offer(open_link()) == ["Practice"]
+  expect link_mark(open_link()) == ["Practice"]
   tab = open_link("stroll-9&beat=300")
-  expect offer(tab) == ["Practice"]
+  expect link_mark(tab) == ["Practice"]
   tab.click(css(".shared"))
   walk_using(tab, good_walk)
   expect standing(tab) == [practice] and copied_query(tab) == "?road=stroll-9"
@@ -77,7 +68,7 @@ test "a road that's known is offered as practice, with no friend and a plain lin
 
 test "a damaged beat is ignored, and the road is still offered" {
   tab = open_link("stroll-9&beat={each("abc", "3.5", "100000")}")
-  expect tab.has_text(css(".shared"), "Market Lane no. 9") and offer(tab) == []
+  expect tab.has_text(css(".shared"), "Market Lane no. 9") and link_mark(tab) == []
 }
 
 test "a beat is one to five digits, with or without a minus" {

@@ -1,5 +1,5 @@
 import test_tabs { BrowserTab, css, wait }
-import ./helpers/player { hear_out, hold, open_link, pass_stops, set_out, use_item }
+import ./helpers/player { hear_out, hold, look_at_watch, open_link, pass_stops, set_out, use_item }
 import ./helpers/readings { answer_to_sign, has_visitor, is_on_road, tally }
 
 with test_tabs
@@ -64,16 +64,11 @@ test "no sign is sorted or lost while a villager talks" {
   expect tally(tab) == ["1", "1"]
 }
 
-fn read_watch(tab: BrowserTab) -> List<Text> {
-  tab.press("up")
-  tab.texts(css(".watch"))
-}
-
 test "the watch shows only for a glance, and doesn't count the time that villagers take" {
   tab = set_out()
   expect tab.count(css(".watch")) == 0
   pass_stops(tab, 12)
-  expect read_watch(tab) == ["0:36"]
+  expect look_at_watch(tab) == "0:36"
   wait(1300ms)
   expect tab.texts(css(".watch")) == ["0:37"]
   wait(750ms)
@@ -124,7 +119,7 @@ test "a pause stops the watch and the signs" {
   wait(1m)
   tab.press(answer)
   tab.click("Walk on")
-  expect read_watch(tab) == ["0:01"] and tally(tab) == ["-2", "0"]
+  expect look_at_watch(tab) == "0:01" and tally(tab) == ["-2", "0"]
 }
 
 test "holding Escape down pauses, and stays paused" {
@@ -142,7 +137,7 @@ test "a journey that's given up leaves nothing behind for the next" {
   expect not is_on_road(tab)
   tab.click(css(".shared"))
   expect tally(tab) == ["0", "0"] and tab.count(css(".watch")) == 0
-  expect not tab.screen().contains("net") and read_watch(tab) == ["0:00"]
+  expect not tab.screen().contains("net") and look_at_watch(tab) == "0:00"
   tab.click("Satchel")
   expect tab.is_enabled("Net")
 }
@@ -152,5 +147,5 @@ test "a frame moves the road by a quarter of a second at most" {
   tab.set_frame_rate(1)
   tab.click(css(".shared"))
   wait(10s)
-  expect read_watch(tab) == ["0:02"]
+  expect look_at_watch(tab) == "0:02"
 }

@@ -1,15 +1,9 @@
-import test_tabs { BrowserTab, css, wait }
+import test_tabs { css, wait }
 import ./helpers/player { open_link, pass_stops, set_out, use_item, walk_to_the_end, walk_using }
-import ./helpers/readings { answer_to_sign, is_on_road }
+import ./helpers/readings { answer_to_sign, is_on_road, outcome_counts, shares }
 import ./helpers/windows { any_overlap, windows }
 
 with test_tabs
-
-// Done, missed, mistimed, rightly dropped and wrongly done.
-fn outcomes(tab: BrowserTab) -> List<Text> { tab.texts(css(".outcomes dd")) }
-
-// By place, by creature and by time.
-fn shares(tab: BrowserTab) -> List<Text> { tab.texts(css(".this-journey .recall-bars strong")) }
 
 test "a hero who only walks misses every live errand, and drops the canceled ones" {
   tab = set_out("trek-3")
@@ -17,7 +11,7 @@ test "a hero who only walks misses every live errand, and drops the canceled one
   expect tab.texts(css("h1")) == ["It all slipped your mind"]
   expect tab.texts(css(".outcomes dt"))
     == ["Done", "Missed", "Mistimed", "Rightly dropped", "Wrongly done"]
-  expect outcomes(tab) == ["0", "6", "0", "2", "0"]
+  expect outcome_counts(tab) == ["0", "6", "0", "2", "0"]
   expect shares(tab) == ["0 of 2", "0 of 2", "0 of 2"]
   expect tab.has_text(css(".dead"), "None.") and tab.count(css(".best")) == 0
 }
@@ -26,7 +20,7 @@ test "a muddled hero sees their best way, and the dead errands that they did" {
   tab = set_out()
   walk_using(tab, [(7, "Net"), (11, "Coin"), (14, "Apple"), (26, "Horn")])
   expect tab.texts(css("h1")) == ["You remember best by creature"]
-  expect outcomes(tab) == ["1", "0", "1", "0", "2"]
+  expect outcome_counts(tab) == ["1", "0", "1", "0", "2"]
   expect shares(tab) == ["0 of 1", "1 of 1", "0 of 1"]
   expect tab.texts(css(".this-journey .best .way")) == ["By creature"]
   expect tab.attribute(css(".this-journey .best rect"), "width") == "100%"
@@ -95,7 +89,7 @@ test "keys that are still being pressed don't leave the report, but its buttons 
   tab.press("up")
   walk_to_the_end(tab)
   for key in ["left", "space", "enter", "escape"] { tab.press(key) }
-  expect outcomes(tab) == ["0", "3", "0", "1", "0"]
+  expect outcome_counts(tab) == ["0", "3", "0", "1", "0"]
   tab.click("Walk a new road")
   expect is_on_road(tab)
   walk_to_the_end(tab)

@@ -1,11 +1,9 @@
 import test_tabs { BrowserTab, css, open_tab }
 import ./helpers/player { forget, give_up, good_walk, open_link, set_out, walk_using }
-import ./helpers/readings { final_renown, practice, standing }
+import ./helpers/readings { final_renown, link_mark, practice, standing, totals }
+import ./helpers/samples { knowing_all_but }
 
 with test_tabs
-
-// The heading, and the shares by place, by creature and by time.
-fn totals(tab: BrowserTab) -> List<Text> { tab.texts(css(".record :is(h2, strong)")) }
 
 // What each length's button adds to its name and summary.
 fn bests(tab: BrowserTab) -> List<Text> {
@@ -95,20 +93,6 @@ test "with no room to save, the road is clear, the end says so, and a second wal
   tab.click(css(".shared"))
   walk_using(tab, [])
   expect standing(tab) == [practice]
-}
-
-// A record that knows every road of every length, apart from these on Market Lane.
-fn knowing_all_but(numbers: [Int]) -> Record {
-  var record = Record()
-  for length in Length.all {
-    for number in 1..=road_count {
-      if length != :stroll or not numbers.has(number) {
-        _ = record.begin_walk(Route { length, number })
-      }
-    }
-  }
-
-  record
 }
 
 fn walk_market_lane(tab: BrowserTab) -> Text {
@@ -217,9 +201,9 @@ test "with no room to save, the first screen says so once a save has failed" {
   tab = open_link()
   tab.set_storage_full(true)
   tab.reload()
-  expect not tab.screen().contains("saved") and tab.count(css(".shared .mark")) == 0
+  expect not tab.screen().contains("saved") and link_mark(tab) == []
   tab.click(css(".shared"))
   give_up(tab)
   expect tab.is_visible("Your journeys couldn’t be saved on this device.")
-  expect tab.texts(css(".shared .mark")) == ["Practice"]
+  expect link_mark(tab) == ["Practice"]
 }

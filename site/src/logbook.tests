@@ -1,6 +1,7 @@
 import test_tabs { BrowserTab, css }
 import ./errand { Wish }
 import ./helpers/player { set_out, walk_using }
+import ./helpers/readings { card, shares }
 import ./helpers/samples { one_stop, speckled_hen, walk_to }
 import ./planner
 import ./route { Route }
@@ -57,28 +58,23 @@ test "each card's scene is captioned as what was wanted, and a timed errand has 
   expect captions == ["What was wanted", "What was wanted", "What was wanted", ""]
 }
 
-// The outcome, the wordings and the account.
-fn written(tab: BrowserTab, entry: Int) -> List<Text> {
-  tab.texts(css(".logbook li:nth-child({entry}) :is(.outcome, h3 > *, p)"))
-}
-
 test "a time that was never heard isn't logged" {
   tab = set_out()
   walk_using(tab, [(16, "Horn")])
-  expect written(tab, 4) == [
+  expect card(tab, 4) == [
     "Mistimed",
     "Blow the horn in 45 seconds, at 1:21",
     "You did it at 0:48, too early. Watchman Odo came at 0:51, too late to change it.",
   ]
   expect tab.count(css(".logbook li:nth-child(4) del")) == 1
   expect not tab.screen().contains("1:06") and not tab.screen().contains("1:03")
-  expect tab.texts(css(".this-journey .recall-bars strong"))[2] == "0 of 1"
+  expect shares(tab)[2] == "0 of 1"
 }
 
 test "a cancellation that came too late is logged as that, and leaves no dead errand" {
   tab = set_out()
   walk_using(tab, [(5, "Coin")])
-  expect written(tab, 2) == [
+  expect card(tab, 2) == [
     "Mistimed",
     "Leave the coin at the red-roofed cottage",
     "You did it at 0:15, fooled by a black pig at a stripe-roofed cottage. "
@@ -90,7 +86,7 @@ test "a cancellation that came too late is logged as that, and leaves no dead er
 test "a place that was never heard isn't named, pictured or drawn on the timeline" {
   tab = set_out("stroll-11")
   walk_using(tab, [(13, "Flowers")])
-  expect written(tab, 4) == [
+  expect card(tab, 4) == [
     "Mistimed",
     "Plant the flowers at the red-roofed shrine",
     "You did it at 0:39, fooled by a black hen at a straw-roofed shrine. "
@@ -111,7 +107,7 @@ test "a place that was never heard isn't named, pictured or drawn on the timelin
 test "an item that's used in the same second as the news, but after it, answers to the new wording" {
   tab = set_out()
   walk_using(tab, [(17, "Horn")])
-  expect written(tab, 4) == [
+  expect card(tab, 4) == [
     "Mistimed",
     "Blow the horn in 45 seconds, at 1:21",
     "Blow the horn in 15 seconds, at 1:06",

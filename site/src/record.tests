@@ -1,21 +1,19 @@
-import test_tabs { BrowserTab, css, open_tab }
+import test_tabs { css, open_tab }
 import ./helpers/player { good_walk, open_link, pass_stops, set_out, walk_using }
+import ./helpers/readings { totals }
 import ./report { Recalls }
 
 with test_tabs
 
 const two_journeys = `{"journeys":2,"recalls":{"place":{"done":1,"asked":4},"creature":{"done":2,"asked":4},"time":{"done":3,"asked":4}}}`
 
-fn shares(tab: BrowserTab) -> List<Text> { tab.texts(css(".record strong")) }
-
 test "a finished journey is added once, to what another tab has saved meanwhile" {
   tab = set_out()
   tab.store(:local, "record", two_journeys, is_heard: false)
   walk_using(tab, [(8, "Net"), (14, "Apple")])
-  expect shares(tab) == ["2 of 5", "3 of 5", "3 of 5"]
+  expect totals(tab) == ["Over 3 journeys", "2 of 5", "3 of 5", "3 of 5"]
   tab.reload()
-  expect shares(tab) == ["2 of 5", "3 of 5", "3 of 5"]
-  expect tab.is_visible("Over 3 journeys")
+  expect totals(tab) == ["Over 3 journeys", "2 of 5", "3 of 5", "3 of 5"]
   expect tab.is_visible("You remember best by creature and by time.")
   expect tab.attribute(css(".record li:first-child rect"), "width") == "40%"
 }
@@ -35,7 +33,7 @@ test "the record is forgotten only if the player is sure" {
   tab.store(:local, "record", two_journeys)
   tab.click("Forget my journeys")
   tab.click("Cancel")
-  expect shares(tab) == ["1 of 4", "2 of 4", "3 of 4"]
+  expect totals(tab) == ["Over 2 journeys", "1 of 4", "2 of 4", "3 of 4"]
   tab.click("Forget my journeys")
   tab.click("Forget")
   tab.reload()
@@ -76,18 +74,18 @@ test "whatever count was saved, a journey ends and the totals then show" {
   tab.store(:local, "record", text.replace("N", "{count}"))
   walk_using(tab, [])
   tab.click("Back to the village")
-  expect shares(tab).size == 3
+  expect totals(tab).size == 4
 }
 
 test "totals that were saved before there was renown open with no best, and are added to" {
   tab = open_link()
   tab.store(:local, "record", two_journeys)
   tab.reload()
-  expect tab.is_visible("Over 2 journeys") and shares(tab) == ["1 of 4", "2 of 4", "3 of 4"]
+  expect totals(tab) == ["Over 2 journeys", "1 of 4", "2 of 4", "3 of 4"]
   expect not tab.screen().contains("Best:")
   tab.click(css(".shared"))
   walk_using(tab, good_walk)
   tab.click("Back to the village")
-  expect tab.is_visible("Over 3 journeys") and shares(tab) == ["2 of 5", "3 of 5", "4 of 5"]
+  expect totals(tab) == ["Over 3 journeys", "2 of 5", "3 of 5", "4 of 5"]
   expect tab.is_visible("Best: 325, Squire")
 }

@@ -1,7 +1,7 @@
 import test_tabs { css, open_tab, role, wait }
 import ./helpers/fake_speaker { FakeSpeaker }
 import ./helpers/player { hear_out, use_item, walk_to_the_end, walk_until }
-import ./helpers/readings { answer_to_sign, has_visitor, is_satchel_open }
+import ./helpers/readings { answer_to_sign, has_visitor, is_satchel_open, tally }
 import ./speaker { Speaker }
 
 with test_tabs
@@ -15,7 +15,7 @@ test "the game plays with its sound on" {
   wait(4s)
   _ = hear_out(tab)
   use_item(tab, "Net")
-  expect tab.texts(css(".tally dd")) == ["1", "1"]
+  expect tally(tab) == ["1", "1"]
   expect tab.has_text(css(".narration"), "You take the net")
   expect tab.browser_messages() == []
 }

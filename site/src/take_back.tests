@@ -4,21 +4,21 @@ import ./helpers/player {
   hear_out, pass_stops, set_out, use_at, use_item, walk_to_the_end, walk_until,
 }
 import ./helpers/readings {
-  bill_rows, final_renown, has_offer, is_on_road, is_satchel_open, road_renown, roadside, watch_ms,
+  bill_rows, card, final_renown, has_offer, is_on_road, is_satchel_open, road_renown, roadside,
+  watch_ms,
 }
 import ./helpers/windows { any_overlap, is_in_window, windows }
 
 with test_tabs
+
+const apple_errand = "Feed the apple to the speckled goose"
+const apple_thanks = "“Core and all, I hope.”"
 
 fn expect_no_offer(tab: BrowserTab) {
   before = tab.screen()
   expect not has_offer(tab)
   tab.press("backspace")
   expect tab.screen() == before
-}
-
-fn account(tab: BrowserTab, entry: Int) -> List<Text> {
-  tab.texts(css(".logbook li:nth-child({entry}) :is(.outcome, .account)"))
 }
 
 test "a slip that's taken back costs five, and every errand can still be done" {
@@ -43,7 +43,7 @@ test "a slip that's taken back costs five, and every errand can still be done" {
     "3 errands done +300",
     "1 errand rightly dropped +50",
   ]
-  expect account(tab, 3) == ["Done", "You did it at 0:42, right on cue."]
+  expect card(tab, 3) == ["Done", apple_errand, "You did it at 0:42, right on cue.", apple_thanks]
   expect tab.texts(css(".figures"))
     == ["You sorted 0 of 25 signs, with a best streak of 0, and took 0 looks at your watch."]
 }
@@ -55,7 +55,11 @@ test "a canceled errand that's taken back by Backspace is rightly dropped" {
   tab.press("backspace")
   tab.click("Nothing, walk on")
   walk_to_the_end(tab)
-  expect account(tab, 2) == ["Rightly dropped", "It was canceled at 0:27. You left it alone."]
+  expect card(tab, 2) == [
+    "Rightly dropped",
+    "Leave the coin at the red-roofed cottage",
+    "It was canceled at 0:27. You left it alone.",
+  ]
   expect tab.count(css(".dead li")) == 0 and tab.has_text(css(".dead"), "None.")
   expect final_renown(tab) == "15 renown · Page"
   expect bill_rows(tab) == [
@@ -77,7 +81,8 @@ test "a right use that's taken back is missed, unless the item is chosen again" 
   wait(1s)
   tab.click(choice)
   walk_to_the_end(tab)
-  expect account(tab, 3) == [outcome, story] and final_renown(tab) == "{renown} renown · Page"
+  expect card(tab, 3)[..3] == [outcome, apple_errand, story]
+  expect final_renown(tab) == "{renown} renown · Page"
 }
 
 test "the satchel opens again where the hero now stands" {
@@ -88,7 +93,7 @@ test "the satchel opens again where the hero now stands" {
   expect tab.texts(css(".here")) == ["You stop by {roadside(tab)}."] and watch_ms(tab) == 45_000
   tab.click("Apple")
   walk_to_the_end(tab)
-  expect account(tab, 3)[0] == "Mistimed" and account(tab, 3)[1].starts_with("You did it at 0:45")
+  expect card(tab, 3)[0] == "Mistimed" and card(tab, 3)[2].starts_with("You did it at 0:45")
 }
 
 test "the offer ends with the line, after two and a half seconds" {
@@ -143,7 +148,7 @@ test "once its villager has said that what's done is done, the item stays spent"
   expect hear_out(tab).ends_with("What’s done is done.")
   expect_no_offer(tab)
   walk_to_the_end(tab)
-  expect account(tab, entry)[0] == "Mistimed" and account(tab, entry)[1].ends_with(ending)
+  expect card(tab, entry)[0] == "Mistimed" and card(tab, entry)[2].ends_with(ending)
 }
 
 test "a villager gives their news if the item was taken back before they came" {
@@ -180,7 +185,7 @@ test "the offer ends at the castle, and the next road begins without one" {
   expect has_offer(tab)
   walk_to_the_end(tab)
   expect_no_offer(tab)
-  expect account(tab, 1)[0] == "Mistimed" and final_renown(tab) == "25 renown · Page"
+  expect card(tab, 1)[0] == "Mistimed" and final_renown(tab) == "25 renown · Page"
   tab.click("Walk a new road")
   expect is_on_road(tab)
   expect_no_offer(tab)

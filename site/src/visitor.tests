@@ -1,7 +1,7 @@
 import test_tabs { BrowserTab, css, wait }
 import ./errand { Item }
 import ./helpers/player {
-  hear_out, pass_stops, set_out, use_item, walk_to_the_end, walk_to_visitor,
+  hear_out, look_at_watch, pass_stops, set_out, use_item, walk_to_the_end, walk_to_visitor,
 }
 import ./helpers/readings { has_visitor, is_on_road }
 import ./helpers/windows { is_in_dialog, windows_and_slits }
@@ -14,11 +14,6 @@ fn shown(tab: BrowserTab) -> List<Text> { tab.texts(css(".visitor :is(h2, .stamp
 // Only the item is pictured, and it isn't crossed out.
 fn expect_just_the_item(tab: BrowserTab) {
   expect tab.count(css(".rebus svg")) == 1 and tab.count(css(".rebus .item:not(.crossed) svg")) == 1
-}
-
-fn time_on_watch(tab: BrowserTab) -> Text {
-  tab.press("up")
-  tab.texts(css(".watch"))[0]
 }
 
 test "a villager who finds the item spent says that they came too late, and nothing more" {
@@ -40,7 +35,7 @@ test "a villager who finds the item spent says that they came too late, and noth
   ]
   expect_just_the_item(tab)
   _ = hear_out(tab)
-  expect time_on_watch(tab) == time
+  expect look_at_watch(tab) == time
 }
 
 test "an item that was put back isn't spent, so its errand can still be changed and done" {
@@ -59,7 +54,7 @@ test "an item that was put back isn't spent, so its errand can still be changed 
   expect tab.count(css(".rebus svg")) == 2
   _ = hear_out(tab)
   pass_stops(tab, 5)
-  expect time_on_watch(tab) == "1:06"
+  expect look_at_watch(tab) == "1:06"
   use_item(tab, "Horn")
   walk_to_the_end(tab)
   expect tab.texts(css(".outcome"))[3] == "Done"

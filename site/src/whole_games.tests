@@ -1,8 +1,8 @@
 // Whole games, played by a hero with a perfect memory who goes only by the words on the page.
 import test_tabs { BrowserTab, css }
 import ./errand { Item }
-import ./helpers/player { next_stop, set_out, use_item }
-import ./helpers/readings { bill_rows, is_on_road, roadside }
+import ./helpers/player { look_at_watch, next_stop, set_out, use_item }
+import ./helpers/readings { bill_rows, is_on_road, outcome_counts, roadside }
 
 with test_tabs
 
@@ -30,8 +30,7 @@ fn is_due(request: Str, scene: Str, time: Str) -> Bool {
 fn play_perfectly(tab: BrowserTab) {
   var notes = Map<Text, Text>()
   while is_on_road(tab) {
-    tab.press("up")
-    (scene, time) = (roadside(tab), tab.texts(css(".watch"))[0])
+    (scene, time) = (roadside(tab), look_at_watch(tab))
     due = notes.keys().filter(label => is_due(notes[label], scene, time))
     expect due.size <= 1
     for label in due {
@@ -52,7 +51,7 @@ test "doing just what the villagers say gets every errand right" {
   tab = set_out(code)
   play_perfectly(tab)
   expect tab.texts(css("h1")) == ["You remembered every errand"]
-  expect tab.texts(css(".outcomes dd")) == [done, "0", "0", dropped, "0"]
+  expect outcome_counts(tab) == [done, "0", "0", dropped, "0"]
 }
 
 test "a hero who uses each item at once finds that every villager who comes back is too late" {
@@ -72,7 +71,7 @@ test "a hero who uses each item at once finds that every villager who comes back
   }
 
   expect asked == 12 and too_late == 6
-  expect tab.texts(css(".outcomes dd")) == ["0", "0", "12", "0", "0"]
+  expect outcome_counts(tab) == ["0", "0", "12", "0", "0"]
   for ending in ["too late to change it.", "too late to cancel it."] {
     expect tab.texts(css(".account")).count(account => account.ends_with(ending)) == 3
   }
@@ -106,7 +105,7 @@ test "a hero who spends and takes back every item at every stop loses just five 
     if not asked.has(item.label) { asked.push(item.label) }
   }
 
-  expect asked.size == 12 and tab.texts(css(".outcomes dd")) == ["0", "9", "0", "3", "0"]
+  expect asked.size == 12 and outcome_counts(tab) == ["0", "9", "0", "3", "0"]
   expect bill_rows(tab)[1..]
     == ["{slips} satchels closed with nothing spent {-5 * slips}", "3 errands rightly dropped +150"]
 }

@@ -95,6 +95,13 @@ pub fn hold(tab: BrowserTab, key: Str) {
   tab.key_up(key)
 }
 
+// Takes out the watch, which costs renown, and returns the time that it shows.
+pub fn look_at_watch(tab: BrowserTab) -> Text {
+  tab.press("up")
+  [time] = tab.texts(css(".watch")) else panic("the watch isn't out")
+  time
+}
+
 pub fn use_item(tab: BrowserTab, label: Str) {
   tab.click("Satchel")
   tab.click(label)

@@ -33,11 +33,28 @@ pub fn answer_to_sign(tab: BrowserTab) -> Text {
 // The renown and the streak.
 pub fn tally(tab: BrowserTab) -> List<Text> { tab.texts(css(".tally dd")) }
 
-pub fn road_renown(tab: BrowserTab) -> Text { tab.texts(css(".tally dd"))[0] }
+pub fn road_renown(tab: BrowserTab) -> Text { tally(tab)[0] }
 
 pub fn final_renown(tab: BrowserTab) -> Text { tab.texts(css(".arrival .renown"))[0] }
 
 pub fn bill_rows(tab: BrowserTab) -> List<Text> { tab.texts(css(".bill tbody tr")) }
+
+// How many errands were done, missed, mistimed, rightly dropped and wrongly done.
+pub fn outcome_counts(tab: BrowserTab) -> List<Text> { tab.texts(css(".outcomes dd")) }
+
+// This journey's shares by place, by creature and by time.
+pub fn shares(tab: BrowserTab) -> List<Text> { tab.texts(css(".this-journey .recall-bars strong")) }
+
+// The heading over all journeys, and then their shares.
+pub fn totals(tab: BrowserTab) -> List<Text> { tab.texts(css(".record :is(h2, strong)")) }
+
+// A card of the log, counted from 1: its outcome, its wordings, its account and any remark.
+pub fn card(tab: BrowserTab, entry: Int) -> List<Text> {
+  tab.texts(css(".logbook li:nth-child({entry}) :is(.outcome, h3 > *, p)"))
+}
+
+// What the link's button adds to the road's name.
+pub fn link_mark(tab: BrowserTab) -> List<Text> { tab.texts(css(".shared .mark")) }
 
 // What the last screen says of practice, the best and the friend.
 pub fn standing(tab: BrowserTab) -> List<Text> { tab.texts(css(".standing p")) }

@@ -1,7 +1,9 @@
-// Scenes and errands that are written by hand, for the tests of several files.
+// Scenes, errands and records that are made by hand, for the tests of several files.
 import ../errand { Errand, Item, Span, Wish }
 import ../journey { Journey }
+import ../ledger { Record }
 import ../road { Road }
+import ../route { Length, Route, road_count }
 import ../scene { Animal, Coat, Creature, Landmark, Place, Roof, Scene }
 
 pub const speckled_hen = Creature { coat: :speckled, animal: :hen }
@@ -79,4 +81,18 @@ pub fn sample_journey(uses: [(Item, Int)]) -> Journey {
 
   walk_to(edit journey, journey.total_ms())
   journey
+}
+
+// A record that knows every road of every length, apart from these on Market Lane.
+pub fn knowing_all_but(numbers: [Int]) -> Record {
+  var record = Record()
+  for length in Length.all {
+    for number in 1..=road_count {
+      if length != :stroll or not numbers.has(number) {
+        _ = record.begin_walk(Route { length, number })
+      }
+    }
+  }
+
+  record
 }
