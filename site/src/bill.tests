@@ -24,7 +24,7 @@ test "the good walk makes a squire" {
 
 test "dead errands cost renown, and missed ones aren't billed" {
   tab = set_out()
-  walk_using(tab, [(11, "Coin"), (27, "Horn")])
+  walk_using(tab, [("Coin", 33s), ("Horn", 81s)])
   expect final_renown(tab) == "-125 renown · Page"
   expect bill_rows(tab) == ["25 signs that ran out -25", "2 errands wrongly done -100"]
 }
@@ -35,9 +35,7 @@ test "every row can be on one bill, and a mistimed errand has none" {
   for _ in 0..2 { use_item(tab, "Kite") }
   sort_sign(tab, is_right: false)
   for _ in 0..11 { sort_sign(tab) }
-
-  // That took two stops, so these are at 0:21, 0:42 and 1:18.
-  walk_using(tab, [(5, "Net"), (12, "Apple"), (24, "Horn")])
+  walk_using(tab, [("Net", 21s), ("Apple", 42s), ("Horn", 78s)])
   expect bill_rows(tab) == [
     "11 right signs +13",
     "1 wrong sign -3",
@@ -66,7 +64,7 @@ test "the good walk, with a right sign in every second, makes a hero" {
   set_time_limit(120s)
   tab = set_out()
   for second in 0..90 {
-    for (time, label) in [(24s, "Net"), (42s, "Apple"), (66s, "Horn")] {
+    for (label, time) in good_walk {
       if time == 1s * second { use_at(tab, label, time) }
     }
 

@@ -18,7 +18,7 @@ test "after a first walk, the link carries the renown" {
     walk_using(tab, good_walk)
     expect copied_query(tab) == "?road=stroll-9&beat=325"
   } else {
-    walk_using(tab, [(11, "Coin"), (27, "Horn")])
+    walk_using(tab, [("Coin", 33s), ("Horn", 81s)])
     expect copied_query(tab) == "?road=stroll-9&beat=-125"
   }
 }

@@ -1,5 +1,7 @@
 import test_tabs { BrowserTab, css, wait }
-import ./helpers/player { hear_out, hold, look_at_watch, open_link, pass_stops, set_out, use_item }
+import ./helpers/player {
+  hear_out, hold, look_at_watch, open_link, set_out, use_at, walk_to_visitor, walk_until,
+}
 import ./helpers/readings { answer_to_sign, has_visitor, is_on_road, tally }
 
 with test_tabs
@@ -67,7 +69,8 @@ test "no sign is sorted or lost while a villager talks" {
 test "the watch shows only for a glance, and doesn't count the time that villagers take" {
   tab = set_out()
   expect tab.count(css(".watch")) == 0
-  pass_stops(tab, 12)
+  walk_to_visitor(tab, "Watchman Odo")
+  _ = hear_out(tab)
   expect look_at_watch(tab) == "0:36"
   wait(1300ms)
   expect tab.texts(css(".watch")) == ["0:37"]
@@ -89,8 +92,7 @@ test "asking for the watch while it's out doesn't keep it out" {
 
 test "a pause hides the sign, the roadside and the deed that names it, until the hero walks on" {
   tab = set_out()
-  pass_stops(tab, 8)
-  use_item(tab, "Net")
+  use_at(tab, "Net", 24s)
   on_show = [".signpost", ".caption", ".roadside"]
   wait(750ms)
   before = tab.screen()
@@ -131,7 +133,7 @@ test "holding Escape down pauses, and stays paused" {
 test "a journey that's given up leaves nothing behind for the next" {
   tab = set_out()
   tab.press(answer_to_sign(tab))
-  pass_stops(tab, 1)
+  walk_until(tab, 3s)
   for key in ["up", "space", "n", "escape"] { tab.press(key) }
   tab.click("Give up and go home")
   expect not is_on_road(tab)

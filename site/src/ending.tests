@@ -1,5 +1,5 @@
 import test_tabs { css, wait }
-import ./helpers/player { open_link, pass_stops, set_out, use_item, walk_to_the_end, walk_using }
+import ./helpers/player { open_link, set_out, use_item, walk_to_the_end, walk_using }
 import ./helpers/readings { answer_to_sign, is_on_road, outcome_counts, shares }
 import ./helpers/windows { any_overlap, windows }
 
@@ -18,7 +18,7 @@ test "a hero who only walks misses every live errand, and drops the canceled one
 
 test "a muddled hero sees their best way, and the dead errands that they did" {
   tab = set_out()
-  walk_using(tab, [(7, "Net"), (11, "Coin"), (14, "Apple"), (26, "Horn")])
+  walk_using(tab, [("Net", 21s), ("Coin", 33s), ("Apple", 42s), ("Horn", 78s)])
   expect tab.texts(css("h1")) == ["You remember best by creature"]
   expect outcome_counts(tab) == ["1", "0", "1", "0", "2"]
   expect shares(tab) == ["0 of 1", "1 of 1", "0 of 1"]
@@ -31,7 +31,7 @@ test "a muddled hero sees their best way, and the dead errands that they did" {
 
 test "a hero who follows a changed request isn't told that they never acted on one" {
   tab = set_out()
-  walk_using(tab, [(21, "Horn")])
+  walk_using(tab, [("Horn", 63s)])
   expect tab.texts(css(".account"))[3]
     == "It was changed at 0:51. You did it at 1:03, right on cue."
   expect tab.texts(css(".dead > p")) == ["None. You never did what you’d been told to forget."]
@@ -41,12 +41,12 @@ test "the dead errands are just what the hero did after being told to forget it"
   set_time_limit(120s)
 
   // Before the news, just after it, and at each chance, live or dead.
-  (coin_at, horn_at) = each((8, 16), (8, 17), (8, 27), (9, 22), (11, 28))
+  (coin_at, horn_at) = each((24s, 48s), (24s, 51s), (24s, 81s), (27s, 66s), (33s, 84s))
   tab = set_out()
-  walk_using(tab, [(coin_at, "Coin"), (horn_at, "Horn")])
+  walk_using(tab, [("Coin", coin_at), ("Horn", horn_at)])
   var expected = List<Text>()
-  if coin_at >= 9 { expected.push("Leave the coin at the red-roofed cottage") }
-  if horn_at is 26 | 27 { expected.push("Blow the horn in 45 seconds, at 1:21") }
+  if coin_at >= 27s { expected.push("Leave the coin at the red-roofed cottage") }
+  if 78s <= horn_at < 84s { expected.push("Blow the horn in 45 seconds, at 1:21") }
   if expected.is_empty() {
     expected.push("None. You never did what you’d been told to forget.")
   }
@@ -55,15 +55,12 @@ test "the dead errands are just what the hero did after being told to forget it"
 }
 
 test "a near miss at a changed errand's old time is mistimed, and isn't a dead errand done" {
-  (seconds_late, time, outcome, listed) = each(
-    (4, "1:25", "Mistimed", "None. You never did what you’d been told to forget."),
-    (0, "1:21", "Wrongly done", "Blow the horn in 45 seconds, at 1:21"),
+  (at, time, outcome, listed) = each(
+    (85s, "1:25", "Mistimed", "None. You never did what you’d been told to forget."),
+    (81s, "1:21", "Wrongly done", "Blow the horn in 45 seconds, at 1:21"),
   )
   tab = set_out()
-  pass_stops(tab, 27)
-  wait(1s * seconds_late)
-  use_item(tab, "Horn")
-  walk_to_the_end(tab)
+  walk_using(tab, [("Horn", at)])
   expect tab.texts(css(".account"))[3].contains("You did it at {time},")
   expect tab.texts(css(".outcome"))[3] == outcome
   expect tab.texts(css(".dead strong, .dead > p")) == [listed]
@@ -75,7 +72,7 @@ test "the end counts signs, looks at the watch and strays" {
   wait(750ms)
   tab.press(answer_to_sign(tab))
   for key in ["up", "up"] { tab.press(key) }
-  walk_using(tab, [(2, "Kite")])
+  walk_using(tab, [("Kite", 6s)])
 
   // The other 25 signs went by unanswered, one in every three and a half seconds.
   expect tab.texts(css(".figures")) == [
@@ -111,7 +108,7 @@ test "renown, the bill, the bests and a challenge fit every window, under the lo
 
   tab.click(css(".shared"))
   for _ in 0..2 { use_item(tab, "Kite") }
-  walk_using(tab, [(8, "Net"), (14, "Apple")])
+  walk_using(tab, [("Net", 24s), ("Apple", 42s)])
   expect tab.texts(css("h1")) == ["You remember best by place and by creature"]
   for (width, height) in windows {
     tab.resize(width, height)

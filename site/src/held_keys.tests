@@ -1,6 +1,6 @@
 // Wherever the player is on the road, holding a key does just what tapping it would have done.
 import test_tabs { BrowserTab, css, wait }
-import ./helpers/player { hold, pass_stops, set_out, use_item }
+import ./helpers/player { hold, set_out, use_at }
 
 with test_tabs
 
@@ -34,8 +34,7 @@ fn shown_after(situation: Situation, act: fn(BrowserTab)) -> List<Text> {
     :villager_arriving => wait(3300ms)
     :villager_heard => wait(5s)
     :on_offer => {
-      pass_stops(tab, 1)
-      use_item(tab, "Net")
+      use_at(tab, "Net", 3s)
       tab.focus("Take it back")
     }
   }

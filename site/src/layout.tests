@@ -2,7 +2,7 @@
 import test_tabs { BoundingBox, css, wait }
 import ./atlas { Atlas }
 import ./errand { Errand, Wish }
-import ./helpers/player { pass_stops, set_out, use_item, walk_to_the_end }
+import ./helpers/player { next_stop, set_out, use_item, walk_to_the_end }
 import ./helpers/readings { is_satchel_open }
 import ./helpers/samples { one_stop, plain_scene, scene_of }
 import ./helpers/windows { any_overlap, is_in_dialog, windows, windows_and_slits }
@@ -50,7 +50,7 @@ test "in no window does a button that leaves the report come up where one of the
 test "in no window does a button that leaves the report come up where “Take it back” was" {
   set_time_limit(120s)
   tab = set_out("stroll-1")
-  pass_stops(tab, 1)
+  _ = next_stop(tab)
   use_item(tab, "Letter")
   offers = windows.map(((width, height)) => {
     tab.resize(width, height)
@@ -101,7 +101,7 @@ test "in every window, the satchel opens showing where the hero is, however it's
   set_time_limit(120s)
   opener = each("Satchel", "Take it back", "space", "backspace")
   tab = set_out("stroll-1")
-  pass_stops(tab, 1)
+  _ = next_stop(tab)
   hidden = windows_and_slits.filter(((width, height)) => {
     tab.resize(width, height)
     if opener is "Take it back" | "backspace" {

@@ -16,7 +16,7 @@ fn drawn(tab: BrowserTab, entry: Int, part: Str, attribute: Str = "x") -> Text? 
 
 test "the log tells what became of each errand, and draws when" {
   tab = set_out()
-  walk_using(tab, [(9, "Net"), (14, "Apple"), (26, "Horn")])
+  walk_using(tab, [("Net", 27s), ("Apple", 42s), ("Horn", 78s)])
   expect tab.texts(css(".logbook .outcome"))
     == ["Mistimed", "Rightly dropped", "Done", "Wrongly done"]
   expect tab.texts(css(".logbook del"))
@@ -51,7 +51,7 @@ test "the log tells what became of each errand, and draws when" {
 
 test "each card's scene is captioned as what was wanted, and a timed errand has no scene" {
   tab = set_out()
-  if each(true, false) { walk_using(tab, []) } else { walk_using(tab, [(7, "Net")]) }
+  if each(true, false) { walk_using(tab, []) } else { walk_using(tab, [("Net", 21s)]) }
   captions = [1, 2, 3, 4].map(
     entry => tab.texts(css(".logbook li:nth-child({entry}) .snapshot + figcaption")).join("")
   )
@@ -60,7 +60,7 @@ test "each card's scene is captioned as what was wanted, and a timed errand has 
 
 test "a time that was never heard isn't logged" {
   tab = set_out()
-  walk_using(tab, [(16, "Horn")])
+  walk_using(tab, [("Horn", 48s)])
   expect card(tab, 4) == [
     "Mistimed",
     "Blow the horn in 45 seconds, at 1:21",
@@ -73,7 +73,7 @@ test "a time that was never heard isn't logged" {
 
 test "a cancellation that came too late is logged as that, and leaves no dead errand" {
   tab = set_out()
-  walk_using(tab, [(5, "Coin")])
+  walk_using(tab, [("Coin", 15s)])
   expect card(tab, 2) == [
     "Mistimed",
     "Leave the coin at the red-roofed cottage",
@@ -85,7 +85,7 @@ test "a cancellation that came too late is logged as that, and leaves no dead er
 
 test "a place that was never heard isn't named, pictured or drawn on the timeline" {
   tab = set_out("stroll-11")
-  walk_using(tab, [(13, "Flowers")])
+  walk_using(tab, [("Flowers", 39s)])
   expect card(tab, 4) == [
     "Mistimed",
     "Plant the flowers at the red-roofed shrine",
@@ -106,7 +106,7 @@ test "a place that was never heard isn't named, pictured or drawn on the timelin
 
 test "an item that's used in the same second as the news, but after it, answers to the new wording" {
   tab = set_out()
-  walk_using(tab, [(17, "Horn")])
+  walk_using(tab, [("Horn", 51s)])
   expect card(tab, 4) == [
     "Mistimed",
     "Blow the horn in 45 seconds, at 1:21",

@@ -1,5 +1,5 @@
 import test_tabs { css, open_tab }
-import ./helpers/player { good_walk, open_link, pass_stops, set_out, walk_using }
+import ./helpers/player { good_walk, open_link, set_out, walk_until, walk_using }
 import ./helpers/readings { totals }
 import ./report { Recalls }
 
@@ -10,7 +10,7 @@ const two_journeys = `{"journeys":2,"recalls":{"place":{"done":1,"asked":4},"cre
 test "a finished journey is added once, to what another tab has saved meanwhile" {
   tab = set_out()
   tab.store(:local, "record", two_journeys, is_heard: false)
-  walk_using(tab, [(8, "Net"), (14, "Apple")])
+  walk_using(tab, [("Net", 24s), ("Apple", 42s)])
   expect totals(tab) == ["Over 3 journeys", "2 of 5", "3 of 5", "3 of 5"]
   tab.reload()
   expect totals(tab) == ["Over 3 journeys", "2 of 5", "3 of 5", "3 of 5"]
@@ -20,7 +20,7 @@ test "a finished journey is added once, to what another tab has saved meanwhile"
 
 test "a journey that's given up isn't recorded" {
   tab = set_out()
-  pass_stops(tab, 2)
+  walk_until(tab, 6s)
   tab.press("escape")
   tab.click("Give up and go home")
   expect tab.count(css(".record")) == 0

@@ -1,6 +1,6 @@
 import test_tabs { css, wait }
 import ./helpers/player { good_walk, hear_out, set_out, sort_sign, use_item }
-import ./helpers/readings { has_visitor, is_on_road, road_renown, roadside }
+import ./helpers/readings { has_visitor, is_on_road, road_renown, watch_time }
 
 with test_tabs
 
@@ -37,19 +37,18 @@ test "the watch and a satchel that's closed with nothing spent cost renown, and 
   expect tab.count(css(".signpost, .roadside")) == 2 and road_renown(tab) == "-12"
 }
 
-// What Renown shows at each frame of the road. The dusk deepens with every step, so it tells the
-// frames apart.
-fn renown_by_moment(uses: [(Int, Str)]) -> Map<Text?, Text> {
+// What Renown shows at each frame of the road, by the time on the watch.
+fn renown_by_moment(uses: [(Str, Duration)]) -> Map<Duration, Text> {
   tab = set_out()
-  var shown = Map<Text?, Text>(), scene = roadside(tab), stop = 0
+  var shown = Map<Duration, Text>()
   while is_on_road(tab) {
     if has_visitor(tab) { _ = hear_out(tab) }
-    if roadside(tab) != scene {
-      (scene, stop) = (roadside(tab), stop + 1)
-      if uses.first_where(use => use.0 == stop) is some((_, label)) { use_item(tab, label) }
+    now = watch_time(tab)
+    for (label, time) in uses {
+      if time == now and not shown.has(now) { use_item(tab, label) }
     }
 
-    shown[tab.attribute(css("[fill='url(#dusk)']"), "opacity")] = road_renown(tab)
+    shown[now] = road_renown(tab)
     wait(250ms)
   }
 
@@ -62,7 +61,7 @@ test "at each moment of the road, renown is the same however the errands go" {
   idle = renown_by_moment([])
   expect idle.size == 360 and idle.values().last() == "-25"
   expect renown_by_moment(good_walk) == idle
-  expect renown_by_moment([(7, "Net"), (11, "Coin"), (27, "Horn")]) == idle
+  expect renown_by_moment([("Net", 21s), ("Coin", 33s), ("Horn", 81s)]) == idle
 }
 
 test "rank goes by renown for each errand" {

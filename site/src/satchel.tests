@@ -1,5 +1,5 @@
 import test_tabs { css, wait }
-import ./helpers/player { next_stop, pass_stops, set_out, use_item, walk_until }
+import ./helpers/player { next_stop, set_out, use_at, use_item, walk_until }
 import ./helpers/readings { has_visitor, is_satchel_open, road_renown, roadside }
 import ./helpers/touches { tap_at }
 import ./helpers/windows { is_in_dialog }
@@ -28,7 +28,7 @@ test "holding Space down opens the satchel and leaves it open" {
 
 test "an item is used by its first letter, and only once" {
   tab = set_out()
-  pass_stops(tab, 8)
+  walk_until(tab, 24s)
   tab.press("down")
   tab.press("n")
   expect not is_satchel_open(tab) and tab.is_visible("You take the net and grab the black goat.")
@@ -39,11 +39,10 @@ test "an item is used by its first letter, and only once" {
 
 test "a villager who comes back doesn't give back an item that was used too soon" {
   tab = set_out()
-  pass_stops(tab, 16)
-  use_item(tab, "Horn")
+  use_at(tab, "Horn", 48s)
   expect next_stop(tab)
     == "Oh, hero! I came to change that errand, but you’ve already used the horn. What’s done is done."
-  pass_stops(tab, 5)
+  walk_until(tab, 66s)
   tab.click("Satchel")
   expect tab.is_disabled("Horn")
 }
@@ -59,8 +58,8 @@ test "an item that nobody has asked about goes back in the satchel" {
 test "the satchel looks the same before a request, at its chance, and after it's canceled" {
   tab = set_out()
   var contents = Set<List<Text>>()
-  for stops in [0, 8, 1] {
-    pass_stops(tab, stops)
+  for time in [0s, 24s, 27s] {
+    walk_until(tab, time)
     tab.click("Satchel")
     expect tab.count(css(".items button:enabled")) == 12
     contents.add(tab.texts(css(".items button")))
@@ -72,8 +71,7 @@ test "the satchel looks the same before a request, at its chance, and after it's
 
 test "what the hero did is told for a moment, and then it's gone" {
   tab = set_out()
-  pass_stops(tab, 4)
-  use_item(tab, "Coin")
+  use_at(tab, "Coin", 12s)
   (_, some(place)) = roadside(tab).cut_text(" at a ") else panic("the scene has no place")
   expect tab.texts(css(".narration")) == ["You leave the coin at the {place}."]
   wait(3s)
@@ -83,7 +81,7 @@ test "what the hero did is told for a moment, and then it's gone" {
 test "in a low window, the satchel opens showing where the hero is, and scrolls to the rest" {
   set_time_limit(120s)
   tab = set_out()
-  pass_stops(tab, 8)
+  walk_until(tab, 24s)
   for (width, height) in [(320, 460), (568, 280), (426, 230)] {
     tab.resize(width, height)
     tab.click("Satchel")

@@ -1,11 +1,9 @@
 // Taking back an item that was chosen by a slip, on Market Lane no. 9.
 import test_tabs { BrowserTab, css, wait }
-import ./helpers/player {
-  hear_out, pass_stops, set_out, use_at, use_item, walk_to_the_end, walk_until,
-}
+import ./helpers/player { hear_out, set_out, use_at, walk_to_the_end, walk_until }
 import ./helpers/readings {
   bill_rows, card, final_renown, has_offer, is_on_road, is_satchel_open, road_renown, roadside,
-  watch_ms,
+  watch_time,
 }
 import ./helpers/windows { any_overlap, is_in_window, windows }
 
@@ -90,7 +88,7 @@ test "the satchel opens again where the hero now stands" {
   use_at(tab, "Apple", 44s)
   walk_until(tab, 45s)
   tab.press("backspace")
-  expect tab.texts(css(".here")) == ["You stop by {roadside(tab)}."] and watch_ms(tab) == 45_000
+  expect tab.texts(css(".here")) == ["You stop by {roadside(tab)}."] and watch_time(tab) == 45s
   tab.click("Apple")
   walk_to_the_end(tab)
   expect card(tab, 3)[0] == "Mistimed" and card(tab, 3)[2].starts_with("You did it at 0:45")
@@ -256,15 +254,13 @@ test "in no window does the offer cover the sign, the creature or the road's but
 
 test "the longest and the shortest line fit too, with the creature near on either side" {
   set_time_limit(120s)
-  (code, stops, label, line) = each(
-    ("quest-168", 1, "Letter", "You deliver the letter to the stripe-roofed cottage."),
-    ("quest-1", 2, "Kite", "You fly the kite."),
+  (code, time, label, line) = each(
+    ("quest-168", 5.5s, "Letter", "You deliver the letter to the stripe-roofed cottage."),
+    ("quest-1", 8.5s, "Kite", "You fly the kite."),
   )
   tab = set_out(code)
   tab.set_reduced_motion(true)
-  pass_stops(tab, stops)
-  wait(2500ms)
-  use_item(tab, label)
+  use_at(tab, label, time)
   expect tab.is_visible(line)
   expect crowded_windows(tab) == []
 }

@@ -1,7 +1,7 @@
 import test_tabs { BrowserTab, css, wait }
 import ./errand { Item }
 import ./helpers/player {
-  hear_out, look_at_watch, pass_stops, set_out, use_item, walk_to_the_end, walk_to_visitor,
+  hear_out, look_at_watch, set_out, use_at, use_item, walk_to_the_end, walk_to_visitor, walk_until,
 }
 import ./helpers/readings { has_visitor, is_on_road }
 import ./helpers/windows { is_in_dialog, windows_and_slits }
@@ -17,14 +17,13 @@ fn expect_just_the_item(tab: BrowserTab) {
 }
 
 test "a villager who finds the item spent says that they came too late, and nothing more" {
-  (code, stop, item, time, name, purpose) = each(
-    ("stroll-9", 16, Item.horn, "0:51", "Watchman Odo", "change"),
-    ("stroll-9", 5, Item.coin, "0:27", "Reeve Tallow", "cancel"),
-    ("stroll-11", 13, Item.flowers, "0:57", "Sister Sorrel", "change"),
+  (code, used_at, item, time, name, purpose) = each(
+    ("stroll-9", 48s, Item.horn, "0:51", "Watchman Odo", "change"),
+    ("stroll-9", 15s, Item.coin, "0:27", "Reeve Tallow", "cancel"),
+    ("stroll-11", 39s, Item.flowers, "0:57", "Sister Sorrel", "change"),
   )
   tab = set_out(code)
-  pass_stops(tab, stop)
-  use_item(tab, item.label)
+  use_at(tab, item.label, used_at)
   walk_to_visitor(tab, name)
   expect shown(tab) == [
     name,
@@ -40,9 +39,8 @@ test "a villager who finds the item spent says that they came too late, and noth
 
 test "an item that was put back isn't spent, so its errand can still be changed and done" {
   tab = set_out()
-  pass_stops(tab, 10)
-  use_item(tab, "Horn")
-  pass_stops(tab, 6)
+  use_at(tab, "Horn", 30s)
+  walk_until(tab, 48s)
   walk_to_visitor(tab, "Watchman Odo")
   expect shown(tab) == [
     "Watchman Odo",
@@ -53,7 +51,7 @@ test "an item that was put back isn't spent, so its errand can still be changed 
   ]
   expect tab.count(css(".rebus svg")) == 2
   _ = hear_out(tab)
-  pass_stops(tab, 5)
+  wait(15.5s)
   expect look_at_watch(tab) == "1:06"
   use_item(tab, "Horn")
   walk_to_the_end(tab)
@@ -62,8 +60,7 @@ test "an item that was put back isn't spent, so its errand can still be changed 
 
 test "spending another item doesn't make a villager too late" {
   tab = set_out()
-  pass_stops(tab, 8)
-  use_item(tab, "Net")
+  use_at(tab, "Net", 24s)
   walk_to_visitor(tab, "Reeve Tallow")
   expect shown(tab) == [
     "Reeve Tallow",

@@ -1,7 +1,7 @@
 // Whole games, played by a hero with a perfect memory who goes only by the words on the page.
 import test_tabs { BrowserTab, css }
 import ./errand { Item }
-import ./helpers/player { look_at_watch, next_stop, set_out, use_item }
+import ./helpers/player { look_at_watch, next_stop, set_out, use_item, walk_until }
 import ./helpers/readings { bill_rows, is_on_road, outcome_counts, roadside }
 
 with test_tabs
@@ -80,7 +80,7 @@ test "a hero who uses each item at once finds that every villager who comes back
 test "random clicks and keys never break the page" {
   set_time_limit(120s)
   tab = set_out("trek-1")
-  for _ in 0..3 { _ = next_stop(tab) }
+  walk_until(tab, 9s)
   tab.run_random_steps(80)
 }
 

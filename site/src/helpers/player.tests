@@ -1,14 +1,14 @@
 // Steps that the page tests share. They go only by what a player can see.
 import test_tabs { BrowserTab, css, open_tab, wait }
-import ./readings { answer_to_sign, has_visitor, is_on_road, roadside, watch_ms }
+import ./readings { answer_to_sign, has_visitor, is_on_road, roadside, watch_time }
 
-// Most tests walk Market Lane no. 9. Stops are three seconds long, and count from 0.
+// Most tests walk Market Lane no. 9, and all tell the way along it by the watch.
 //
-//   item    asked at   then               chance
-//   net     1                             8
-//   coin    4          canceled at 9      11, dead
-//   apple   8                             14
-//   horn    12         changed at 17      21 and 22, and the old one at 26 and 27
+//   item    asked at     then                   chance
+//   net     0:03                                0:24 to 0:26
+//   coin    0:12         canceled at 0:27       dead, 0:33 to 0:35
+//   apple   0:24                                0:42 to 0:44
+//   horn    0:36         changed at 0:51        1:03 to 1:08, and dead from 1:18 to 1:23
 pub fn set_out(code: Str = "stroll-9") -> BrowserTab {
   tab = open_link(code)
   tab.click(css(".roads .shared"))
@@ -24,8 +24,8 @@ pub fn open_link(code: Str = "stroll-9") -> BrowserTab {
   tab
 }
 
-// The stop at which each live errand is done.
-pub const good_walk = [(8, "Net"), (14, "Apple"), (22, "Horn")]
+// When each live errand is done.
+pub const good_walk = [("Net", 24s), ("Apple", 42s), ("Horn", 66s)]
 
 pub fn give_up(tab: BrowserTab) {
   tab.click("Pause")
@@ -57,16 +57,21 @@ pub fn next_stop(tab: BrowserTab) -> Text? {
   none
 }
 
-pub fn pass_stops(tab: BrowserTab, count: Int) {
-  for _ in 0..count { _ = next_stop(tab) }
-}
-
 // Walks until this villager stops the road, and hears out any others on the way.
 pub fn walk_to_visitor(tab: BrowserTab, name: Str) {
   while tab.count(css(".visitor h2", text: name)) == 0 {
     expect is_on_road(tab)
     if has_visitor(tab) { _ = hear_out(tab) } else { wait(3s) }
   }
+}
+
+// Walks until the watch would say `time`, and hears out every villager up to then.
+pub fn walk_until(tab: BrowserTab, time: Duration) {
+  while has_visitor(tab) or watch_time(tab) < time {
+    if has_visitor(tab) { _ = hear_out(tab) } else { wait(time - watch_time(tab)) }
+  }
+
+  expect watch_time(tab) == time
 }
 
 pub fn walk_to_the_end(tab: BrowserTab) {
@@ -107,28 +112,13 @@ pub fn use_item(tab: BrowserTab, label: Str) {
   tab.click(label)
 }
 
-// Walks a whole road, and uses each item at the start of its stop.
-pub fn walk_using(tab: BrowserTab, uses: [(Int, Str)]) {
-  var stop = 0
-  for (at, label) in uses {
-    pass_stops(tab, at - stop)
-    stop = at
-    use_item(tab, label)
-  }
-
-  walk_to_the_end(tab)
-}
-
-// Walks until the watch would say `time`, and hears out every villager up to then.
-pub fn walk_until(tab: BrowserTab, time: Duration) {
-  while has_visitor(tab) or watch_ms(tab) < time.ms() {
-    if has_visitor(tab) { _ = hear_out(tab) } else { wait(250ms) }
-  }
-
-  expect watch_ms(tab) == time.ms()
-}
-
 pub fn use_at(tab: BrowserTab, label: Str, time: Duration) {
   walk_until(tab, time)
   use_item(tab, label)
+}
+
+// Walks a whole road, and uses each item at its time.
+pub fn walk_using(tab: BrowserTab, uses: [(Str, Duration)]) {
+  for (label, time) in uses { use_at(tab, label, time) }
+  walk_to_the_end(tab)
 }

@@ -1,5 +1,7 @@
 // What a player can read on the page. None of these changes anything.
 import test_tabs { BrowserTab, css }
+import ../route { Length }
+import ../scene { stop_ms }
 
 pub fn is_on_road(tab: BrowserTab) -> Bool { tab.count(css(".highway")) == 1 }
 pub fn has_visitor(tab: BrowserTab) -> Bool { tab.count(css(".visitor")) == 1 }
@@ -10,11 +12,16 @@ pub fn roadside(tab: BrowserTab) -> Text {
   tab.attribute(css(".highway .roadside"), "aria-label") else panic("the scene has no name")
 }
 
-// A look at the watch would cost renown, so this goes by the dusk, which deepens with each step.
-pub fn watch_ms(tab: BrowserTab) -> Int {
+// What the watch would show. A look at it would cost renown, so this goes by the dusk, which
+// deepens with each step, and by the length of the road in the page's link.
+pub fn watch_time(tab: BrowserTab) -> Duration {
   opacity = tab.attribute(css("[fill='url(#dusk)']"), "opacity") else panic("there's no dusk")
   progress = (opacity.to_float() else panic("the dusk isn't a number")).sqrt()
-  (90_000.0 * progress).round().to_int_clamped(0, 90_000)
+  link = tab.address()
+  length =
+    Length.all.first_where(length => link.contains(length.name)) else panic("there's no link")
+  total_ms = F64(length.stops * stop_ms)
+  Duration.from_ms((total_ms * progress).round().to_int() else panic("the dusk isn't a number"))
 }
 
 // Works out which key the sign calls for, from its words.
