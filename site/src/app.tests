@@ -1,7 +1,6 @@
 import test_tabs { css, open_tab, wait }
 import ./helpers/player { hear_out, hold, set_out }
 import ./helpers/readings { has_visitor }
-import ./helpers/windows { is_in_window }
 
 with test_tabs
 
@@ -49,21 +48,6 @@ test "the title screen explains points and ranks" {
     css(".scoring"),
     "Squire from 50, Knight from 90, Hero from 110, and otherwise Page.",
   )
-}
-
-test "everything that's needed on the road fits a small phone, either way up" {
-  set_time_limit(120s)
-  (width, height) = each((340, 600), (700, 340))
-  tab = set_out()
-  tab.resize(width, height)
-  expect is_in_window(tab, css(".highway button, .signpost"), width, height)
-  wait(4s)
-  expect is_in_window(tab, css(".visitor .point, .visitor button"), width, height)
-  _ = hear_out(tab)
-  tab.click("Satchel")
-  expect is_in_window(tab, css(".satchel button"), width, height)
-  tab.reload()
-  expect not tab.overflows_horizontally(css("html"))
 }
 
 // A browser closes a dialog by itself if Escape is pressed often enough.

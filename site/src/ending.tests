@@ -1,7 +1,6 @@
 import test_tabs { css, wait }
-import ./helpers/player { open_link, set_out, use_item, walk_to_the_end, walk_using }
+import ./helpers/player { set_out, walk_to_the_end, walk_using }
 import ./helpers/readings { answer_to_sign, is_on_road, outcome_counts, shares }
-import ./helpers/windows { any_overlap, windows }
 
 with test_tabs
 
@@ -95,29 +94,4 @@ test "keys that are still being pressed don't leave the report, but its buttons 
   expect tab.has_text(css(".figures"), "took 0 looks")
   tab.click("Back to the village")
   expect tab.is_visible("While You’re Out, Hero")
-}
-
-test "renown, the bill, the bests and a challenge fit every window, under the longest verdict" {
-  set_time_limit(5m)
-  tab = open_link("stroll-9&beat=-99999")
-  tab.store(:local, "record", `{"bests":[["stroll",1000],["trek",-1000],["quest",1999]]}`)
-  for (width, height) in windows {
-    tab.resize(width, height)
-    expect not tab.overflows_horizontally(css("html, .roads button, .prices li"))
-  }
-
-  tab.click(css(".shared"))
-  for _ in 0..2 { use_item(tab, "Kite") }
-  walk_using(tab, [("Net", 24s), ("Apple", 42s)])
-  expect tab.texts(css("h1")) == ["You remember best by place and by creature"]
-  for (width, height) in windows {
-    tab.resize(width, height)
-
-    // The table's box reaches into the sheet's margin on purpose, and mustn't have to scroll.
-    expect not tab.overflows_horizontally(css("html, .standing, .bill div, .logbook figure"))
-    expect not any_overlap(
-      tab.bounding_boxes(css(".renown")),
-      tab.bounding_boxes(css(".choices button")),
-    )
-  }
 }

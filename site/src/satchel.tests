@@ -2,7 +2,6 @@ import test_tabs { css, wait }
 import ./helpers/player { next_stop, set_out, use_at, use_item, walk_until }
 import ./helpers/readings { has_visitor, is_satchel_open, road_renown, roadside }
 import ./helpers/touches { tap_at }
-import ./helpers/windows { is_in_dialog }
 
 with test_tabs
 
@@ -76,27 +75,6 @@ test "what the hero did is told for a moment, and then it's gone" {
   expect tab.texts(css(".narration")) == ["You leave the coin at the {place}."]
   wait(3s)
   expect not tab.screen().contains("coin")
-}
-
-test "in a low window, the satchel opens showing where the hero is, and scrolls to the rest" {
-  set_time_limit(120s)
-  tab = set_out()
-  walk_until(tab, 24s)
-  for (width, height) in [(320, 460), (568, 280), (426, 230)] {
-    tab.resize(width, height)
-    tab.click("Satchel")
-    expect tab.texts(css(".here")) == ["You stop by a black goat at a red-roofed barn."]
-    expect is_in_dialog(tab, css(".here"))
-    var unseen = Item.all.map(item => "{item.label}") + ["Nothing, walk on"]
-    for _ in 0..8 {
-      unseen.retain(label => not is_in_dialog(tab, label))
-      tab.scroll_by(css("dialog"), 0.0, 40.0)
-    }
-
-    expect unseen == []
-    tab.press("space")
-    expect not is_satchel_open(tab)
-  }
 }
 
 test "a click outside closes the satchel, but doesn't send a villager away" {

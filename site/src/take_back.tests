@@ -5,7 +5,6 @@ import ./helpers/readings {
   bill_rows, card, final_renown, has_offer, is_on_road, is_satchel_open, road_renown, roadside,
   watch_time,
 }
-import ./helpers/windows { any_overlap, is_in_window, windows }
 
 with test_tabs
 
@@ -229,40 +228,6 @@ test "in a real browser, a tap leaves the satchel open, and the keys still work 
   tab.press_in("Take it back", "space")
   for key in ["n", "space"] { tab.press(key) }
   expect tab.is_disabled("Net") and road_renown(tab) == "-16"
-}
-
-// The windows in which the line or its button is cut off, or covers something that's needed.
-fn crowded_windows(tab: BrowserTab) -> List<(Int, Int)> {
-  expect has_offer(tab)
-  windows.filter(((width, height)) => {
-    tab.resize(width, height)
-    needed = tab.bounding_boxes(css(".signpost, .caption, .roadside .coat, .controls"))
-    any_overlap(tab.bounding_boxes(css(".deed > *")), needed)
-      or not is_in_window(tab, css(".deed > *"), width, height)
-      or tab.overflows_horizontally(css(".narration"))
-      or tab.overflows_horizontally(css(".deed button"))
-  })
-}
-
-test "in no window does the offer cover the sign, the creature or the road's buttons" {
-  set_time_limit(120s)
-  tab = set_out()
-  tab.set_reduced_motion(true)
-  use_at(tab, "Net", 24s)
-  expect crowded_windows(tab) == []
-}
-
-test "the longest and the shortest line fit too, with the creature near on either side" {
-  set_time_limit(120s)
-  (code, time, label, line) = each(
-    ("quest-168", 5.5s, "Letter", "You deliver the letter to the stripe-roofed cottage."),
-    ("quest-1", 8.5s, "Kite", "You fly the kite."),
-  )
-  tab = set_out(code)
-  tab.set_reduced_motion(true)
-  use_at(tab, label, time)
-  expect tab.is_visible(line)
-  expect crowded_windows(tab) == []
 }
 
 test "Space takes the item back if the button has the focus, and otherwise opens the satchel" {

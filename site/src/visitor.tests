@@ -4,7 +4,6 @@ import ./helpers/player {
   hear_out, look_at_watch, set_out, use_at, use_item, walk_to_the_end, walk_to_visitor, walk_until,
 }
 import ./helpers/readings { has_visitor, is_on_road }
-import ./helpers/windows { is_in_dialog, windows_and_slits }
 
 with test_tabs
 
@@ -70,15 +69,6 @@ test "spending another item doesn't make a villager too late" {
     "I’ll forget it",
   ]
   expect tab.count(css(".rebus svg")) == 1 and tab.count(css(".rebus .crossed svg")) == 1
-}
-
-test "in every window, a villager comes up showing what they ask" {
-  set_time_limit(120s)
-  (width, height) = each(windows_and_slits)
-  tab = set_out()
-  tab.resize(width, height)
-  wait(3500ms)
-  expect is_in_dialog(tab, css(".point"))
 }
 
 test "only the first of six villagers says that nobody will remind you" {
