@@ -1,13 +1,9 @@
 #!/usr/bin/env node
 // With the browser's text at 24 pixels, as at 16, nothing is covered and nothing runs off the window.
+import fs from "node:fs";
 import { withBrowser } from "./support/browser.mjs";
 
-// The same as in site/src/layout.tests, and the window in which this was first seen.
-const windows = [
-  [320, 460], [320, 568], [340, 600], [375, 550], [390, 844], [568, 280], [568, 320], [640, 360],
-  [667, 375], [700, 340], [844, 390], [932, 430], [640, 480], [600, 800], [1024, 520], [1280, 800],
-  [390, 664],
-];
+const windows = JSON.parse(fs.readFileSync(new URL("../site/src/helpers/windows.json", import.meta.url)));
 
 const faults = [];
 
@@ -68,7 +64,8 @@ function coveredOnRoad(tab) {
   return tab.run(covered, overlaid, ".signpost, .caption, .roadside :is(.coat, .roof)");
 }
 
-async function ticketsCase(open) {
+// The watch stays off the barn's roof, the satchel opens at its top, and the report fits.
+async function phoneWithLargeText(open) {
   const tab = await open("?road=stroll-9", 24);
   await tab.resize(390, 664);
   await tab.click(".shared");
@@ -124,6 +121,7 @@ async function everyScreen(open, textPixels) {
   await inEveryWindow("the last screen", () => spills("main"), () => tab.run(covered, ".arrival :is(p, h1, button)"));
 }
 
-await withBrowser(open => Promise.all([ticketsCase(open), everyScreen(open, 16), everyScreen(open, 24)]));
+await withBrowser(open =>
+  Promise.all([phoneWithLargeText(open), everyScreen(open, 16), everyScreen(open, 24)]));
 for (const fault of faults) console.error(fault);
 process.exitCode = faults.length === 0 ? 0 : 1;

@@ -15,8 +15,8 @@ import ./scene { Scene }
 
 with test_tabs
 
-// Roads of two stops, which are quick to walk. The tower is the tallest landmark, and only road no.
-// 1 has an errand.
+// Roads of two stops, which are quick to walk. The tower is the tallest landmark.
+// Only road no. 1 has an errand.
 data ShortAtlas {}
 
 ShortAtlas is Atlas {

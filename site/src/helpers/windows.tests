@@ -1,12 +1,13 @@
 // The windows that the page has to fit, and what it is to fit one.
+import json
 import test_tabs { BoundingBox, BrowserTab, css }
 
-// Phones either way up, with and without the browser's bars, and then larger windows.
-pub const windows = [
-  (320, 460), (320, 568), (340, 600), (375, 550), (390, 844), (568, 280), (568, 320), (640, 360),
-  (667, 375), (700, 340), (844, 390), (932, 430), (640, 480), (600, 800), (1024, 520), (1280, 800),
-]
+// Widths and heights: phones either way up, with and without the browser's bars, and then larger
+// windows. They're in a file so that test/large_text.mjs can read them too.
+const windows_file: Str = embed "windows.json"
+pub const windows = json.try_decode<List<(Int, Int)>>(windows_file) else panic("windows.json is damaged")
 
+// Dialogs are also tried in two windows so low that they have to be scrolled.
 pub const windows_and_slits = windows[..] + [(426, 230), (320, 230)]
 
 pub fn any_overlap(boxes: [BoundingBox], others: [BoundingBox]) -> Bool {
