@@ -1,6 +1,7 @@
 // Wherever the player is on the road, holding a key does just what tapping it would have done.
 import test_tabs { BrowserTab, css, wait }
 import ./helpers/player { hold, set_out, use_at }
+import ./helpers/readings { answer_to_sign, has_visitor, is_satchel_open, tally }
 
 with test_tabs
 
@@ -71,4 +72,42 @@ test "a key that presses buttons presses the one with the focus, but Space is th
     wait(1s)
     tab.press_in(label, key)
   })
+}
+
+test "a key that's pressed twice, or held down, sorts one sign" {
+  tab = set_out()
+  key = answer_to_sign(tab)
+  tab.press(key)
+  tab.key_down(key)
+  for _ in 0..8 {
+    wait(250ms)
+    tab.key_repeat(key)
+  }
+
+  expect tally(tab) == ["1", "1"]
+}
+
+test "holding Escape down pauses, and stays paused" {
+  tab = set_out()
+  hold(tab, "escape")
+  expect tab.is_visible("A short rest")
+}
+
+test "holding Space down opens the satchel and leaves it open" {
+  tab = set_out()
+  tab.key_down("space")
+  for _ in 0..3 { tab.key_repeat("space") }
+  tab.key_up("space")
+  expect is_satchel_open(tab)
+}
+
+test "a key that's held down in a real browser doesn't send a villager away" {
+  set_time_limit(120s)
+  key = each("space", "escape")
+  tab = set_out()
+  wait(3300ms)
+  hold(tab, key)
+  expect has_visitor(tab) and tab.bounding_box(css(".visitor")).height > 0.0
+  tab.press(key)
+  expect not has_visitor(tab)
 }

@@ -17,14 +17,6 @@ test "the road waits while the satchel is open, and Space or Escape shuts it" {
   expect tab.is_visible("Widow Marl")
 }
 
-test "holding Space down opens the satchel and leaves it open" {
-  tab = set_out()
-  tab.key_down("space")
-  for _ in 0..3 { tab.key_repeat("space") }
-  tab.key_up("space")
-  expect is_satchel_open(tab)
-}
-
 test "an item is used by its first letter, and only once" {
   tab = set_out()
   walk_until(tab, 24s)

@@ -1,7 +1,8 @@
 import test_tabs { BrowserTab, css, wait }
 import ./errand { Item }
 import ./helpers/player {
-  hear_out, look_at_watch, set_out, use_at, use_item, walk_to_the_end, walk_to_visitor, walk_until,
+  hear_out, look_at_watch, next_stop, set_out, use_at, use_item, walk_to_the_end, walk_to_visitor,
+  walk_until,
 }
 import ./helpers/readings { has_visitor, is_on_road }
 
@@ -85,4 +86,56 @@ test "only the first of six villagers says that nobody will remind you" {
   }
 
   expect has_hint == [true, false, false, false, false, false]
+}
+
+test "a key that was meant for the road doesn't send a villager away" {
+  tab = set_out()
+  wait(3300ms)
+  for key in ["space", "enter", "escape"] { tab.press(key) }
+  expect has_visitor(tab)
+  wait(1s)
+  tab.press("space")
+  expect not has_visitor(tab)
+}
+
+test "the road waits for a slow reader, and then keeps no note of the request" {
+  tab = set_out()
+  wait(1m)
+  expect tab.screen().contains("Widow Marl") and tab.screen().contains("grab")
+  _ = hear_out(tab)
+  expect not tab.screen().contains("Widow Marl") and not tab.screen().contains("grab")
+  expect next_stop(tab) is none
+}
+
+test "a villager's pictures show the coat and the roof that they speak of" {
+  set_time_limit(120s)
+
+  // On no. 5, the changed errands get a different coat and a different roof.
+  tab = set_out(each("quest-5", "quest-999"))
+  details = [
+    (".coat-speckled", "speckled"), (".coat-black", "black"), (".coat-white", "white"),
+    (".roof-red", "red-roofed"), (".roof-striped", "stripe-roofed"),
+    (".roof-straw", "straw-roofed"),
+  ]
+  while is_on_road(tab) {
+    if has_visitor(tab) {
+      drawn = details.map(((class, _)) => tab.count(css(".rebus {class}")) == 1)
+      request = hear_out(tab)
+      expect drawn == details.map(((_, word)) => request.contains(word))
+    }
+
+    wait(3s)
+  }
+}
+
+// A browser closes a dialog by itself if Escape is pressed often enough.
+test "hammering Escape in a real browser leaves the villager on show" {
+  set_time_limit(120s)
+  tab = set_out()
+  wait(3300ms)
+  for _ in 0..4 { tab.press("escape") }
+  expect tab.bounding_box(css(".visitor")).height > 0.0
+  _ = hear_out(tab)
+  tab.press("escape")
+  expect not has_visitor(tab) and tab.is_visible("A short rest")
 }

@@ -1,6 +1,5 @@
-import test_tabs { css, open_tab, wait }
-import ./helpers/player { hear_out, hold, set_out }
-import ./helpers/readings { has_visitor }
+import test_tabs { css, open_tab }
+import ./helpers/readings { is_on_road }
 
 with test_tabs
 
@@ -50,25 +49,18 @@ test "the title screen explains points and ranks" {
   )
 }
 
-// A browser closes a dialog by itself if Escape is pressed often enough.
-test "hammering Escape in a real browser leaves the villager on show" {
-  set_time_limit(120s)
-  tab = set_out()
-  wait(3300ms)
-  for _ in 0..4 { tab.press("escape") }
-  expect tab.bounding_box(css(".visitor")).height > 0.0
-  _ = hear_out(tab)
-  tab.press("escape")
-  expect not has_visitor(tab) and tab.is_visible("A short rest")
+test "each road's button starts a journey" {
+  tab = open_tab("/")
+  expect tab.texts(css(".roads small")) == [
+    "4 errands, 1:30 on the road",
+    "8 errands, 2:30 on the road",
+    "12 errands, 3:30 on the road",
+  ]
+  tab.click(css(".roads button:nth-child({each(1..=3)})"))
+  expect is_on_road(tab)
 }
 
-test "a key that's held down in a real browser doesn't send a villager away" {
-  set_time_limit(120s)
-  key = each("space", "escape")
-  tab = set_out()
-  wait(3300ms)
-  hold(tab, key)
-  expect has_visitor(tab) and tab.bounding_box(css(".visitor")).height > 0.0
-  tab.press(key)
-  expect not has_visitor(tab)
+test "a damaged link offers only the usual roads" {
+  expect open_tab("/?road=trek-12").count(css(".roads button")) == 4
+  expect open_tab("/?road=trek-0").count(css(".roads button")) == 3
 }
