@@ -36,7 +36,8 @@ test "a mistimed errand says what was wrong with the moment" {
   expect account_at(grab_hen, 22).contains("0:22, beside a white pig at a straw-roofed barn.")
   expect account_at(blow_horn, 20)
     == "You did it at 0:20, too early. Its chance was from 0:21 to 0:26."
-  expect account_at(blow_horn, 27).contains("0:27, too late.")
+  expect account_at(blow_horn, 27)
+    == "You did it at 0:27, too late. Its chance was from 0:21 to 0:26."
   expect account_at(canceled_letter, 16)
     == "You did it at 0:16, fooled by a white pig at a straw-roofed mill. "
       + "Bard Florian came at 0:21, too late to cancel it."
@@ -47,11 +48,6 @@ test "a dead errand that was done says when it died" {
     == "It was canceled at 0:21. You did it at 0:31 all the same."
   expect account_at(changed_apple, 34)
     == "It was changed at 0:27. You did it at 0:34, by the old request."
-}
-
-test "a time that's called too late isn't one of the chance's" {
-  expect account_at(blow_horn, 27)
-    == "You did it at 0:27, too late. Its chance was from 0:21 to 0:26."
 }
 
 // The times that a sentence names, which sort as text since they're all under ten minutes.

@@ -1,6 +1,6 @@
-import test_tabs { css }
+import test_tabs
 import ./helpers/player { next_stop, set_out }
-import ./helpers/readings { is_on_road, road_renown, roadside }
+import ./helpers/readings { is_on_road, roadside }
 import ./planner
 import ./route { Route }
 
@@ -24,17 +24,4 @@ test "the road shows each scene in turn, and each villager once" {
     "12: Please blow the horn in 45 seconds, at 1:21.",
     "17: Instead, blow the horn in 15 seconds, at 1:06.",
   ]
-}
-
-test "nothing but the landscape changes when a chance comes" {
-  tab = set_out()
-  var surroundings = Set<List<Text>>()
-  for _ in 0..15 {
-    // The signs that run out lower the renown. renown.tests follows it frame by frame.
-    texts = tab.texts(css(".highway > :not(.landscape)"))
-    surroundings.add(texts.map(text => text.replace("Renown {road_renown(tab)} ", "Renown ")))
-    _ = next_stop(tab)
-  }
-
-  expect surroundings.size == 1
 }

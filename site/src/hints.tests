@@ -6,8 +6,8 @@ import ./atlas { Atlas }
 import ./cue { Cue }
 import ./errand { Errand, Span, Wish }
 import ./helpers/fake_speaker { FakeSpeaker }
-import ./helpers/player { hear_out, set_out, use_item }
-import ./helpers/readings { answer_to_sign, has_visitor, roadside }
+import ./helpers/player { hear_out, next_stop, set_out, use_item }
+import ./helpers/readings { answer_to_sign, has_visitor, road_renown, roadside }
 import ./helpers/samples { one_stop, plain_scene, scene_of }
 import ./planner
 import ./route { Route }
@@ -226,4 +226,20 @@ test "at each frame of the net's chance, Market Lane no. 9 is drawn as it is wit
 
   for i, line in walks[0] { expect line == walks[1].get(i) }
   expect walks[0].size == walks[1].size
+}
+
+// The tests above compare roads, so they'd miss a note of a request that each road shows alike.
+test "no word around the landscape changes as villagers and chances go by" {
+  road = planner.plan(Route { length: :stroll, number: 9 })
+  (Atlas.scenes, Atlas.errands) = (road.scenes, road.errands())
+  tab = set_out()
+  var surroundings = Set<List<Text>>()
+  for _ in 0..15 {
+    // The signs that run out lower the renown. renown.tests follows it frame by frame.
+    texts = tab.texts(css(".highway > :not(.landscape)"))
+    surroundings.add(texts.map(text => text.replace("Renown {road_renown(tab)} ", "Renown ")))
+    _ = next_stop(tab)
+  }
+
+  expect surroundings.size == 1
 }

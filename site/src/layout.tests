@@ -49,8 +49,8 @@ test "in no window does anything cover the sign, the creature or the lower half 
     with Atlas = ShortAtlas {} {
   set_time_limit(120s)
 
-  // This road's first sign is a goblin's, which is the tallest.
-  tab = set_out("trek-6")
+  // The first road begins with a goblin's sign, which is the tallest, and the second with miles.
+  tab = set_out(each("trek-6", "stroll-9"))
   tab.set_reduced_motion(true)
   use_item(tab, "Flowers")
   wait(each(500ms, 2s))
@@ -64,18 +64,6 @@ test "in no window does anything cover the sign, the creature or the lower half 
   })
 
   expect covered == []
-}
-
-test "on a small phone that's held sideways, the watch doesn't hide a sign's miles"
-    with Atlas = ShortAtlas {} {
-  set_time_limit(120s)
-  tab = set_out()
-  tab.resize(568, 320)
-  tab.set_reduced_motion(true)
-  tab.press("up")
-  wait(500ms)
-  miles = tab.bounding_boxes(css(".signpost text"))
-  expect not any_overlap(tab.bounding_boxes(css(".watch")), miles)
 }
 
 // The windows in which the line or its button is cut off, or covers something that's needed.
