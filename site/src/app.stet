@@ -8,28 +8,28 @@ import ./ending { Ending }
 import ./game
 import ./highway { Highway }
 import ./journey { Journey }
-import ./ledger { Record }
-import ./record
+import ./record { Record }
 import ./renown
 import ./report
 import ./road { Road }
 import ./road_dialog { RoadAlertDialog, RoadDialog }
+import ./saved_record
 import ./session { Session }
 import ./speaker { BrowserSpeaker, Speaker }
 import ./title { Title }
 
 // Only the step that reaches the castle adds to the totals, and it adds that journey's figures.
-claim before record.add_walk(walk) {
+claim before saved_record.add_walk(walk) {
   any Session.advance returned some(:castle(reached)) { reached == walk }
 }
 
 // No walk begins until the record has been told of its road, and has said if it's the first.
 claim before Session.set_out(_, route, _, is_first_walk, _) {
-  record.begin_walk(route) returned is_first_walk
+  saved_record.begin_walk(route) returned is_first_walk
 }
 
-claim never uses record.add_walk except [game.advance]
-claim never uses Record.add_walk except [record.add_walk]
+claim never uses saved_record.add_walk except [game.advance]
+claim never uses Record.add_walk except [saved_record.add_walk]
 claim never uses Session.advance except [game.advance]
 
 // Nothing on the road may give a chance away, so only the last screen may look up the errands.

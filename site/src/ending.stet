@@ -8,10 +8,11 @@ import ./epilogue
 import ./errand { Outcome }
 import ./game
 import ./logbook { Logbook }
+import ./past_journeys { PastJourneys, SaveFailure }
 import ./recall_bars { RecallBars }
-import ./record { PastJourneys, SaveFailure }
 import ./renown { rank_of }
 import ./report { errands_that_ended, recalls_of }
+import ./saved_record
 import ./share { Share }
 import ./villagers { owner_of }
 import ./words
@@ -60,7 +61,7 @@ view Standing(earned: Int) {
       :new_best => <p>"A new best!"</p>
 
       // The best may be forgotten, or beaten in another tab, while this is on show.
-      :no_better => if record.bests.get(game.route.length) is some(best) {
+      :no_better => if saved_record.bests.get(game.route.length) is some(best) {
         <p>"Your best is {best}."</p>
       }
     }

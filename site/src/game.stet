@@ -2,10 +2,10 @@
 import ./atlas
 import ./errand { Item }
 import ./journey { StepMs }
-import ./ledger { Standing }
 import ./move { Move }
-import ./record
+import ./record { Standing }
 import ./route { Length, Route }
+import ./saved_record
 import ./session { Session }
 import ./signposts { Side }
 import ./sound
@@ -35,11 +35,13 @@ live is_walking = @state.is_walking()
 
 pub fn set_out(chosen: Route, friends_renown: Int? = none) {
   road = atlas.road_for(chosen)
-  is_first_walk = record.begin_walk(chosen)
+  is_first_walk = saved_record.begin_walk(chosen)
   @state.set_out(chosen, road, is_first_walk, to_beat: friends_renown)
 }
 
-pub fn set_out_on_new_road(length: Length) { set_out(record.pick_road(length, @route.number)) }
+pub fn set_out_on_new_road(length: Length) {
+  set_out(saved_record.pick_road(length, @route.number))
+}
 
 pub fn go_home() { @state.go_home() }
 pub fn finish_listening() { @state.finish_listening() }
@@ -94,7 +96,7 @@ fn advance(step_ms: StepMs) {
     none => {}
     some(:villager) => sound.greeting()
     some(:castle(walk)) => {
-      @standing = record.add_walk(walk)
+      @standing = saved_record.add_walk(walk)
       sound.fanfare()
     }
   }

@@ -1,62 +1,120 @@
-// How the player has done over all of their journeys. One road has too few errands to say much.
-import json
-import storage
-import widgets/dialog
-import ./cue { Way }
-import ./epilogue
-import ./ledger { Record, Standing, Walk }
-import ./recall_bars { RecallBars }
-import ./route { Length, RoadNumber, Route }
+// What the browser remembers of the player's journeys, and which walks count. saved_record.stet
+// saves it.
+import json { Json }
+import ./report { Recalls }
+import ./route { Length, RoadNumber, Route, road_count }
 
-// Setting out saves, and the usual notice of a failure would then cover the road's buttons.
-live saved = storage.slot("record", Record(), from_text: read_record, shows_notice: false)
-pub live known = @saved.value.known
-pub live bests = @saved.value.bests
+// A journey that has reached the castle. `is_first` was settled as the hero set out.
+pub data Walk { route: Route, is_first: Bool, recalls: Recalls, renown: Int }
 
-// A count that no play could reach is damage. Refusing it leaves room to add any journey.
-fn read_record(text: Str) -> Record? {
-  record = try json.try_decode<Record>(text)
-  counts = Way.all.map(way => record.recalls.by(way).asked) + [record.journeys]
-  if counts.all(count => 0 <= count < Int.max_value() / 2) { record } else { none }
+pub type Standing = practice | new_best | no_better
+
+pub type Record {
+  pub readonly journeys: Int = 0,
+  pub readonly recalls: Recalls = Recalls {},
+  pub readonly known: Set<Route> = Set(),
+  // Two tabs can each be on a first walk of one road, if the record was forgotten in between.
+  pub readonly counted: Set<Route> = Set(),
+  pub readonly bests: Map<Length, Int> = Map(),
 }
-
-// These two go by the newest record, which another tab may have saved.
-pub fn begin_walk(route: Route) -> Bool { @saved.change(record => record.begin_walk(route)) }
-pub fn add_walk(walk: Walk) -> Standing { @saved.change(record => record.add_walk(walk)) }
-
-pub fn pick_road(length: Length, last: RoadNumber) -> Route {
-  @saved.read_again()
-  roads = @saved.value.roads_to_pick(length, last)
-  roads[Random.below(roads.size)]
-}
-
-fn forget() {
-  question = "Forget all of your journeys?"
-  if await dialog.confirm(question, accept: "Forget", is_destructive: true) { @saved.set(Record()) }
-}
-
-pub view SaveFailure() {
-  if @saved.has_failed {
-    <p role="alert">"Your journeys couldn’t be saved on this device."</p>
+  // Nothing is forgotten, short of starting a new record.
+  claim every method {
+    every route: Route {
+      (@known.has(route) or not old @known.has(route))
+        and (@counted.has(route) or not old @counted.has(route))
+    }
   }
-}
-
-pub view PastJourneys(fewest: Int) {
-  live record = @saved.value
-
-  if @record.journeys >= fewest {
-    <section class="record">
-      <h2>"Over {@record.journeys.with_noun("journey", "journeys")}"</h2>
-      <p>"{epilogue.verdict(@record.recalls)}."</p>
-      <RecallBars recalls={@record.recalls}/>
-      <ForgetButton/>
-    </section>
-  } else if @record.journeys == 0 and not @record.known.is_empty() {
-    // A walk that was given up leaves no totals, but its road is known.
-    <div><ForgetButton/></div>
+  // A best never falls.
+  claim every method {
+    every length, best in old @bests { @bests.get(length) is some(now) and now >= best }
   }
+  // Only the end of a walk changes the figures.
+  claim every method except [add_walk] { identical(self, Record { ..old self, known: @known }) }
+
+pub Record is Json
+
+pub fn Record.new() -> Record { Record {} }
+
+// Returns whether this is the road's first walk.
+pub fn Record.begin_walk(edit self, route: Route) -> Bool {
+  claim result == not old @known.has(route)
+  claim every other: Route {
+    @known.has(other) == (other == route or old @known.has(other))
+  }
+
+  @known.add(route)
 }
 
-view ForgetButton() {
-  <button class="quiet" on.click={await forget()}>"Forget my journeys"</button>
+pub fn Record.add_walk(edit self, walk: Walk) -> Standing {
+  claim (result != :practice) == (walk.is_first and not old @counted.has(walk.route))
+  claim if result == :practice {
+    identical(self, old self)
+  } else {
+    @counted.has(walk.route)
+      and @known.has(walk.route)
+      and @journeys == old @journeys + 1
+      and @recalls == old @recalls.plus(walk.recalls)
+  }
+
+  claim every other: Route {
+    other == walk.route
+      or (@known.has(other) == old @known.has(other)
+        and @counted.has(other) == old @counted.has(other))
+  }
+
+  // A walk that counts is a new best if it's the first of its length, or strictly higher.
+  spec best_before = old @bests.get(walk.route.length)
+  claim match result {
+    :practice => true
+    :new_best => if best_before is some(best) { walk.renown > best }
+    :no_better => best_before is some(best) and walk.renown <= best
+  }
+
+  claim every length: Length {
+    @bests.get(length)
+      == if result == :new_best and length == walk.route.length {
+        some(walk.renown)
+      } else {
+        old @bests.get(length)
+      }
+  }
+
+  if not walk.is_first or @counted.has(walk.route) { return :practice }
+  @counted.add(walk.route)
+
+  // Another tab may have forgotten the road since the hero set out.
+  @known.add(walk.route)
+  @journeys += 1
+  @recalls = @recalls.plus(walk.recalls)
+  if @bests.get(walk.route.length) is some(best) and walk.renown <= best { return :no_better }
+
+  @bests[walk.route.length] = walk.renown
+  :new_best
+}
+
+// The roads that the page may pick. It keeps off the last walk's number, unless that's the only one
+// that isn't known.
+pub fn Record.roads_to_pick(self, length: Length, last: RoadNumber) -> List<Route> {
+  spec are_all_known = every number: RoadNumber { @known.has(Route { length, number }) }
+  claim not result.is_empty()
+  claim every route in result {
+    route.length == length and (are_all_known or not @known.has(route))
+  }
+
+  claim if are_all_known {
+    every number: RoadNumber { result.has(Route { length, number }) == (number != last) }
+  }
+
+  var others = List<Route>()
+  for number in 1..=road_count {
+    if number != last { others.push(Route { length, number }) }
+  }
+
+  prove every number: RoadNumber { others.has(Route { length, number }) == (number != last) }
+  unknown = others.filter(route => not @known.has(route))
+  if not unknown.is_empty() { return unknown }
+  prove every route in others { @known.has(route) }
+  prove every number: RoadNumber { number == last or @known.has(Route { length, number }) }
+  skipped = Route { length, number: last }
+  if @known.has(skipped) { others } else { [skipped] }
 }

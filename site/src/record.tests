@@ -1,91 +1,42 @@
-import test_tabs { css, open_tab }
-import ./helpers/player { good_walk, open_link, set_out, walk_until, walk_using }
-import ./helpers/readings { totals }
-import ./report { Recalls }
+import ./helpers/samples { knowing_all_but }
 
-with test_tabs
-
-const two_journeys = `{"journeys":2,"recalls":{"place":{"done":1,"asked":4},"creature":{"done":2,"asked":4},"time":{"done":3,"asked":4}}}`
-
-test "a finished journey is added once, to what another tab has saved meanwhile" {
-  tab = set_out()
-  tab.store(:local, "record", two_journeys, is_heard: false)
-  walk_using(tab, [("Net", 24s), ("Apple", 42s)])
-  expect totals(tab) == ["Over 3 journeys", "2 of 5", "3 of 5", "3 of 5"]
-  tab.reload()
-  expect totals(tab) == ["Over 3 journeys", "2 of 5", "3 of 5", "3 of 5"]
-  expect tab.is_visible("You remember best by creature and by time.")
-  expect tab.attribute(css(".record li:first-child rect"), "width") == "40%"
+test "any road that isn't known may be picked, apart from the last one" {
+  expect knowing_all_but([3, 7, 999]).roads_to_pick(:stroll, 7).map(route => route.number)
+    == [3, 999]
+  expect Record().roads_to_pick(:quest, 7).size == 998
 }
 
-test "a journey that's given up isn't recorded" {
-  tab = set_out()
-  walk_until(tab, 6s)
-  tab.press("escape")
-  tab.click("Give up and go home")
-  expect tab.count(css(".record")) == 0
-  kept = json.decode<Record>(tab.stored(:local, "record") else "")
-  expect kept.journeys == 0 and kept.recalls == Recalls {} and kept.counted.is_empty()
-}
+type Step = set_out(tab: Bool, is_trek: Bool, is_odd: Bool) | arrive(tab: Bool, renown: i8) | forget
 
-test "the record is forgotten only if the player is sure" {
-  tab = open_tab("/")
-  tab.store(:local, "record", two_journeys)
-  tab.click("Forget my journeys")
-  tab.click("Cancel")
-  expect totals(tab) == ["Over 2 journeys", "1 of 4", "2 of 4", "3 of 4"]
-  tab.click("Forget my journeys")
-  tab.click("Forget")
-  tab.reload()
-  expect tab.count(css(".record")) == 0
-}
+test "however two tabs take turns, the record holds just one first walk of each road" (
+  steps: List<Step>,
+) {
+  var record = Record(), walking = Map<Bool, (Route, Bool)>(), counted = List<Walk>()
+  for step in steps {
+    match step {
+      :forget => (record, counted) = (Record(), [])
+      :set_out(tab, is_trek, is_odd) => {
+        route = Route {
+          length: if is_trek { :trek } else { :stroll },
+          number: if is_odd { 1 } else { 2 },
+        }
 
-test "a record that makes no sense is ignored" {
-  tab = open_tab("/")
-  tab.store(:local, "record", each("oops", two_journeys.replace(`"done":3`, `"done":9`)))
-  tab.reload()
-  expect tab.count(css(".record")) == 0 and tab.count(css(".roads button")) == 3
-}
+        walking[tab] = (route, record.begin_walk(route))
+      }
+      :arrive(tab, renown) => {
+        (route, is_first) = walking.swap_remove(tab) else continue
+        walk = Walk { route, is_first, recalls: Recalls {}, renown }
+        if record.add_walk(walk) != :practice { counted.push(walk) }
+      }
+    }
 
-test "a record that's too large to add to doesn't keep the hero from the castle" {
-  tab = set_out()
-  tab.store(:local, "record", `{"journeys":9223372036854775807}`)
-  walk_using(tab, [])
-  expect tab.is_visible("It all slipped your mind")
-}
-
-test "a record of fewer than no journeys doesn't hide the next one" {
-  tab = set_out()
-  tab.store(:local, "record", `{"journeys":-5}`)
-  walk_using(tab, [])
-  tab.reload()
-  expect tab.is_visible("Over 1 journey")
-}
-
-test "whatever count was saved, a journey ends and the totals then show" {
-  set_time_limit(120s)
-  count = each(Int.min_value(), -1, 0, Int.max_value() / 2, Int.max_value())
-  text = match each("journeys", "place", "creature", "time") {
-    "journeys" => `{"journeys":N}`
-    way => `{"recalls":{"WAY":{"done":N,"asked":N}}}`.replace("WAY", way)
+    // Every step goes by way of the saved text.
+    record = json.decode<Record>(json.encode(record))
+    expect record.journeys == counted.size
+    expect Set.of(counted.map(walk => walk.route)).size == counted.size
+    for length in Length.all {
+      of_length = counted.filter(walk => walk.route.length == length)
+      expect record.bests.get(length) == of_length.map(walk => walk.renown).max()
+    }
   }
-
-  tab = set_out()
-  tab.store(:local, "record", text.replace("N", "{count}"))
-  walk_using(tab, [])
-  tab.click("Back to the village")
-  expect totals(tab).size == 4
-}
-
-test "totals that were saved before there was renown open with no best, and are added to" {
-  tab = open_link()
-  tab.store(:local, "record", two_journeys)
-  tab.reload()
-  expect totals(tab) == ["Over 2 journeys", "1 of 4", "2 of 4", "3 of 4"]
-  expect not tab.screen().contains("Best:")
-  tab.click(css(".shared"))
-  walk_using(tab, good_walk)
-  tab.click("Back to the village")
-  expect totals(tab) == ["Over 3 journeys", "2 of 5", "3 of 5", "4 of 5"]
-  expect tab.is_visible("Best: 325, Squire")
 }

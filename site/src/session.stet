@@ -3,7 +3,7 @@
 import ./deed { Act, Deed }
 import ./errand { Item }
 import ./journey { Journey, StepMs }
-import ./ledger { Walk }
+import ./record { Walk }
 import ./renown { Conduct }
 import ./report { recalls_of }
 import ./road { Road }

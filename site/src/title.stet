@@ -7,9 +7,10 @@ import ./challenge
 import ./field_guide { FieldGuide, Village }
 import ./game
 import ./how_to { HowTo }
-import ./record { PastJourneys, SaveFailure }
+import ./past_journeys { PastJourneys, SaveFailure }
 import ./renown { rank_of }
 import ./route { Length, Route }
+import ./saved_record
 import ./scene { Creature, Place, Scene, stop_ms }
 import ./words
 
@@ -71,7 +72,7 @@ view Roads() {
       <button class="primary shared" on.click={game.set_out(route, friends_renown: @to_beat)}>
         <strong>"Walk the road you were sent"</strong>
         <small>"{route.title()} · {summary(route.length)}"</small>
-        if record.known.has(route) {
+        if saved_record.known.has(route) {
           <span class="mark">"Practice"</span>
         } else if @to_beat is some(to_beat) {
           <span class="mark">"{to_beat} renown to beat"</span>
@@ -85,7 +86,7 @@ view Roads() {
       >
         <strong>"Walk {length.title}"</strong>
         <small>{summary(length)}</small>
-        if record.bests.get(length) is some(best) {
+        if saved_record.bests.get(length) is some(best) {
           <span class="mark">"Best: {best}, {rank_of(best, length).title}"</span>
         }
       </button>

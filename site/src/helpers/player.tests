@@ -32,7 +32,7 @@ pub fn give_up(tab: BrowserTab) {
   tab.click("Give up and go home")
 }
 
-pub fn forget(tab: BrowserTab) {
+pub fn forget_journeys(tab: BrowserTab) {
   tab.click("Forget my journeys")
   tab.click("Forget")
 }

@@ -63,6 +63,13 @@ pub fn card(tab: BrowserTab, entry: Int) -> List<Text> {
 // What the link's button adds to the road's name.
 pub fn link_mark(tab: BrowserTab) -> List<Text> { tab.texts(css(".shared .mark")) }
 
+// What each length's button adds to its name and summary.
+pub fn best_marks(tab: BrowserTab) -> List<Text> {
+  Length.all.map(length => {
+    tab.texts(css(".roads button:nth-last-child({3 - Int(length)}) .mark")).join(" ")
+  })
+}
+
 // What the last screen says of practice, the best and the friend.
 pub fn standing(tab: BrowserTab) -> List<Text> { tab.texts(css(".standing p")) }
 

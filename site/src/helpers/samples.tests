@@ -1,7 +1,7 @@
 // Scenes, errands and records that are made by hand, for the tests of several files.
 import ../errand { Errand, Item, Span, Wish }
 import ../journey { Journey }
-import ../ledger { Record }
+import ../record { Record }
 import ../road { Road }
 import ../route { Length, Route, road_count }
 import ../scene { Animal, Coat, Creature, Landmark, Place, Roof, Scene }

@@ -5,6 +5,7 @@ import test_tabs { BoundingBox, BrowserTab, css }
 // Widths and heights: phones either way up, with and without the browser's bars, and then larger
 // windows. They're in a file so that test/large_text.mjs can read them too.
 const windows_file: Str = embed "windows.json"
+
 pub const windows =
   json.try_decode<List<(Int, Int)>>(windows_file) else panic("windows.json is damaged")
 
