@@ -39,7 +39,7 @@ pub view Ending() {
     </div>
   </header>
   <div class="sheet">
-    <Standing earned={@earned}/>
+    <BestAndFriend earned={@earned}/>
     <SaveFailure/>
     <section class="this-journey" aria-label="This journey">
       <RecallBars recalls={@recalls}/>
@@ -54,7 +54,8 @@ pub view Ending() {
   </div>
 }
 
-view Standing(earned: Int) {
+// How this walk compares with the player's best, and with the friend who sent the link.
+view BestAndFriend(earned: Int) {
   <div class="standing">
     match game.standing {
       :practice => <p>"You’d walked this road before, so this was practice."</p>
@@ -84,11 +85,11 @@ view Outcomes() {
 }
 
 view RoadFigures() {
-  score = game.signposts.score
+  signs = game.signposts.counts
   strays = game.journey.stray_count
 
   <p class="figures">
-    "You sorted {score.correct} of {score.total()} signs, with a best streak of {score.best_streak}, "
+    "You sorted {signs.correct} of {signs.total()} signs, with a best streak of {signs.best_streak}, "
     "and took {game.glance_count.with_noun("look", "looks")} at your watch."
     if strays > 0 {
       " You made {strays.with_noun("grab", "grabs")} for something that nobody had asked about."

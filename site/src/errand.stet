@@ -19,6 +19,10 @@ pub table Item | way: Way  | label: Str {
   tonic        | :time     | "Tonic"
 }
 
+// The net is for a runaway, as in "the speckled hen at the next well". It's used on the creature,
+// but its way is by place, since the landmark says when.
+pub fn Item.is_for_runaway(self) -> Bool { self == :net }
+
 // An unbroken run of stops, which includes `from` and leaves out `to`.
 pub data Span { from: Int, to: Int }
 

@@ -96,7 +96,7 @@ fn Diary.draw_errand(edit self, role: Role, earliest: Int, edit rng: Rng) -> Err
 
 // A delay's length is left for `open_wishes` to choose.
 fn Diary.draw_cue(edit self, item: Item, edit rng: Rng) -> Cue? {
-  if item == :net {
+  if item.is_for_runaway() {
     return :meeting(try @draw_creature(edit rng), try @landmarks.pop())
   }
 

@@ -1,9 +1,9 @@
-// The score: what each thing that the hero does is worth.
+// What each thing that the hero does is worth in renown, and the rank that it all comes to.
 import ./errand { Errand, Outcome }
 import ./journey { Journey }
 import ./report { errands_that_ended }
 import ./route { Length }
-import ./signposts { Score }
+import ./signposts { SignCounts }
 
 // A hot streak's right signs are worth one more each.
 pub table Reason  | points: Int | one: Str                            | many: Str {
@@ -17,8 +17,8 @@ pub table Reason  | points: Int | one: Str                            | many: St
   wrongly_done    | -50         | "errand wrongly done"               | "errands wrongly done"
 }
 
-// All that's scored on the road. It holds nothing about the errands, so it can't hint at them.
-pub data Conduct { signs: Score, glances: Int, idle_satchels: Int }
+// All that moves renown on the road. It holds nothing about the errands, so it can't hint at them.
+pub data Conduct { signs: SignCounts, glances: Int, idle_satchels: Int }
 
 pub fn Conduct.renown(self) -> Int {
   claim result

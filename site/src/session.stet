@@ -9,7 +9,7 @@ import ./report { recalls_of }
 import ./road { Road }
 import ./route { Route }
 import ./scene { stop_ms }
-import ./signposts { Mark, Score, Side, Signposts }
+import ./signposts { Mark, Side, SignCounts, Signposts }
 
 const glance_ms = 1500
 
@@ -129,7 +129,7 @@ pub fn Session.set_out(
 
   // Nothing is left of the journey before.
   claim @journey.elapsed_ms == 0 and @journey.used_at_ms.is_empty() and @journey.stray_count == 0
-  claim @signposts.score == Score {} and @last_deed is none
+  claim @signposts.counts == SignCounts {} and @last_deed is none
   claim @glance_count == 0 and not @is_watch_out()
   claim @road_renown() == 0 and @signposts.streak == 0
 
@@ -346,7 +346,7 @@ pub fn Session.take_back(edit self) {
 // --- Renown ---
 
 pub fn Session.conduct(self) -> Conduct {
-  Conduct { signs: @signposts.score, glances: @glance_count, idle_satchels: @idle_satchel_count }
+  Conduct { signs: @signposts.counts, glances: @glance_count, idle_satchels: @idle_satchel_count }
 }
 
 pub fn Session.road_renown(self) -> Int { @conduct().renown() }

@@ -32,8 +32,8 @@ pub table Mark | shown_ms: Int {
 
 pub const hot_streak = 10
 
-// `hot` counts those of the correct signs that made the streak a hot one.
-pub data Score {
+// How many signs got each mark. `hot` counts those of the correct ones that made the streak hot.
+pub data SignCounts {
   correct: Int = 0,
   hot: Int = 0,
   wrong: Int = 0,
@@ -41,7 +41,7 @@ pub data Score {
   best_streak: Int = 0,
 } where 0 <= hot <= correct
 
-pub fn Score.total(self) -> Int { @correct + @wrong + @too_slow }
+pub fn SignCounts.total(self) -> Int { @correct + @wrong + @too_slow }
 
 pub type Signposts {
   length: Length,
@@ -50,10 +50,10 @@ pub type Signposts {
   // This is set while the sign is on its way out, and `age_ms` then starts again from zero.
   pub readonly mark: Mark? = none,
   pub readonly age_ms: Int = 0,
-  pub readonly score: Score = Score {},
+  pub readonly counts: SignCounts = SignCounts {},
   pub readonly streak: Int = 0,
 }
-  claim 0 <= @streak <= @score.best_streak <= @score.correct
+  claim 0 <= @streak <= @counts.best_streak <= @counts.correct
 
 pub fn Signposts.new(route: Route) -> Signposts {
   var rng = random.new(route.number)
@@ -84,7 +84,12 @@ pub fn Signposts.advance(edit self, step_ms: Int) {
 // Returns none if the sign has already been settled.
 pub fn Signposts.choose(edit self, side: Side) -> Mark? {
   claim (result is none) == (old @mark is not none)
-  claim if result is none { @score == old @score } else { @score.total() == old @score.total() + 1 }
+  claim if result is none {
+    @counts == old @counts
+  } else {
+    @counts.total() == old @counts.total() + 1
+  }
+
   claim if result is some(mark) { (mark == :correct) == (side == old @sign.answer()) }
 
   if @mark is not none { return none }
@@ -96,14 +101,14 @@ pub fn Signposts.choose(edit self, side: Side) -> Mark? {
 fn Signposts.settle(edit self, mark: Mark) {
   (@mark, @age_ms) = (mark, 0)
   @streak = if mark == :correct { @streak + 1 } else { 0 }
-  @score.best_streak = max(@score.best_streak, @streak)
+  @counts.best_streak = max(@counts.best_streak, @streak)
   match mark {
-    :correct => @score.correct += 1
-    :wrong => @score.wrong += 1
-    :too_slow => @score.too_slow += 1
+    :correct => @counts.correct += 1
+    :wrong => @counts.wrong += 1
+    :too_slow => @counts.too_slow += 1
   }
 
-  if @streak >= hot_streak { @score.hot += 1 }
+  if @streak >= hot_streak { @counts.hot += 1 }
 }
 
 // The shortest road has no goblins.

@@ -16,7 +16,7 @@ test "a sign takes one answer, and a mistake ends the streak" {
   }
 
   expect posts.choose(posts.sign.answer().opposite()) == :wrong
-  expect posts.streak == 0 and posts.score == Score { correct: 3, wrong: 1, best_streak: 3 }
+  expect posts.streak == 0 and posts.counts == SignCounts { correct: 3, wrong: 1, best_streak: 3 }
 }
 
 test "a sign that's ignored goes by" {
@@ -25,7 +25,7 @@ test "a sign that's ignored goes by" {
   expect posts.mark is none
   posts.advance(1)
   expect posts.choose(posts.sign.answer()) is none
-  expect posts.score == Score { too_slow: 1 }
+  expect posts.counts == SignCounts { too_slow: 1 }
 }
 
 test "goblins keep off the shortest road, and neither side is favored" (route: Route) {

@@ -52,7 +52,7 @@ pub fn narration(deed: Deed) -> Text {
   item = deed.item
   :spent(scene) = deed.act else return "Nobody has asked about the {item.name}, so you put it back."
   if item.way == :time { return "You {verb_for(item)}." }
-  is_for_creature = item.way == :creature or item == :net
+  is_for_creature = item.way == :creature or item.is_for_runaway()
   target = if is_for_creature { scene.creature.words() } else { scene.place.words() }
   "You {verb_for(item)} the {target}."
 }
