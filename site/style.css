@@ -131,6 +131,9 @@ kbd.shortcut kbd, kbd:not(.shortcut) {
   font: bold 0.75rem/1.4 system-ui, sans-serif;
 }
 
+/* A sign and the watch both come up this way. */
+@keyframes spring-up { from { scale: 0.8 0.2; } }
+
 .snapshot { display: block; border-radius: 14px; background: var(--meadow); }
 
 .ended-done { --tone: var(--done); }

@@ -3,9 +3,9 @@ import icons { Icon }
 import ./art/hero { Hero }
 import ./art/items { ItemArt }
 import ./art/landscape { Landscape, Passing, Roadside }
-import ./art/portraits { WatchPortrait }
 import ./art/signs { SignArt }
 import ./controls { Controls }
+import ./deed_line { DeedLine }
 import ./game
 import ./pause { Pause }
 import ./satchel { Satchel }
@@ -14,27 +14,17 @@ import ./signposts { Mark, Sign, hot_streak }
 import ./sound
 import ./taps { RoadButton }
 import ./visitor { Visitor }
-import ./words
+import ./watch { Watch }
 
 pub view Highway() {
   live visit = game.journey.visit
-
-  // It names the roadside, which a pause hides.
-  live narration = if game.halt != :pause and game.recent_deed is some(deed) {
-    words.narration(deed)
-  } else {
-    ""
-  }
 
   <div class="highway">
     <Stage/>
     <Tally/>
     if game.is_watch_out { <Watch/> }
     <Corner/>
-    <div class="deed">
-      <p class="narration" role="status">{@narration}</p>
-      if game.offer is not none { <TakeBackButton/> }
-    </div>
+    <DeedLine/>
     <Controls/>
     match game.halt {
       some(:satchel) => <Satchel/>
@@ -59,23 +49,6 @@ view Corner() {
     </RoadButton>
     <RoadButton move={:pause} aria-label="Pause"><Icon name={icons.pause}/></RoadButton>
   </div>
-}
-
-view TakeBackButton() {
-  // The road would take Space for the satchel, which ends the offer.
-  fn press(event: KeyEvent) {
-    event.stop_propagation()
-    if not event.repeat { game.make(:take_back) }
-  }
-
-  <RoadButton
-    move={:take_back}
-    class="take-back"
-    aria-keyshortcuts="Backspace"
-    on.keydown.space.prevent={press(event)}
-  >
-    "Take it back"
-  </RoadButton>
 }
 
 view Stage() {
@@ -139,10 +112,4 @@ view Tally() {
     <div><dt>"Renown"</dt><dd>"{game.road_renown}"</dd></div>
     <div class.hot={@streak >= hot_streak}><dt>"Streak"</dt><dd>"{@streak}"</dd></div>
   </dl>
-}
-
-view Watch() {
-  live ms = game.journey.elapsed_ms
-
-  <p class="watch" role="timer"><WatchPortrait ms={@ms}/><span>{words.clock_time(@ms)}</span></p>
 }
