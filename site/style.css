@@ -1,5 +1,6 @@
 @import "stet/look";
 
+/* The build works out a palette from this, so it can't be var(--red). Keep the two the same. */
 @palette { color: #b8402a; gray: warm }
 
 :root {
@@ -7,11 +8,13 @@
   --foreground: var(--ink);
   --ink: #3a2a22;
   --faded-ink: #6f5a4a;
+  --light-paper: #fffcf3;
   --paper: #fdf5e1;
   --dark-paper: #f3e4c2;
   --meadow: #cfe5a4;
+  --red: #b8402a;
   --done: #3a7d44;
-  --wrongly-done: #b8402a;
+  --wrongly-done: var(--red);
   --font-sans: "Iowan Old Style", "Palatino Linotype", Palatino, Georgia, "DejaVu Serif", serif;
   --font-heading: var(--font-sans);
   --font-size: 1rem;
@@ -20,6 +23,11 @@
   /* A landscape doesn't grow with the browser's text, so what's laid over one is measured in ems of
      this size, which grows only where the window has room. */
   --overlay-size: min(1rem, max(16px, 2.5vmin));
+
+  /* How far up from the window's bottom the road's buttons may reach, and "Take it back" above
+     them, in those ems. The last screen has its buttons higher, so that a late tap misses them. */
+  --controls-room: 7em;
+  --offer-room: 10em;
 }
 
 body, main { background: var(--paper); color: var(--ink); }
@@ -63,7 +71,7 @@ button {
   padding: 0.5rem 1.1rem;
   border: 3px solid var(--ink);
   border-radius: 14px;
-  background: #fffcf3;
+  background: var(--light-paper);
   box-shadow: 0 4px 0 var(--ink);
   color: var(--ink);
   font-size: 1.05rem;
@@ -82,7 +90,7 @@ button {
 button:hover { background: #fff0c4; }
 button:active { translate: 0 3px; box-shadow: 0 1px 0 var(--ink); }
 button:focus-visible { outline: 3px solid #2d68c4; outline-offset: 3px; }
-button.primary { background: #b8402a; color: #fffaf0; }
+button.primary { background: var(--red); color: #fffaf0; }
 button.primary:hover { background: #a13522; }
 
 button.quiet {
@@ -126,7 +134,7 @@ kbd.shortcut kbd, kbd:not(.shortcut) {
   padding: 0.05em 0.4em;
   border: 1.5px solid var(--faded-ink);
   border-radius: 5px;
-  background: #fffcf3;
+  background: var(--light-paper);
   color: var(--ink);
   font: bold 0.75rem/1.4 system-ui, sans-serif;
 }

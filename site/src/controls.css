@@ -1,3 +1,5 @@
+/* In every window, this bar has to fit in --controls-room, which ending.css keeps clear. If it
+   grows, raise that and --offer-room in style.css. layout.tests checks both. */
 .controls {
   display: flex;
   justify-content: center;

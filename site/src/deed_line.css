@@ -1,3 +1,4 @@
+/* In a narrow window, the button has to fit in --offer-room, which ending.css keeps clear. */
 .deed {
   grid-area: 1 / 1;
   place-self: end center;

@@ -1,7 +1,7 @@
-/* It stops short of the window's last 7em, where the road's buttons were. */
+/* It stops short of where the road's buttons were. */
 .arrival {
   position: relative;
-  height: clamp(11em, 100svh - 7em, 24em);
+  height: clamp(11em, 100svh - var(--controls-room), 24em);
   border-bottom: 3px solid var(--ink);
   font-size: var(--overlay-size);
 }
@@ -46,7 +46,7 @@ hgroup .renown {
   padding: 0.5rem;
   border-radius: 14px;
   background: var(--tone);
-  color: #fffcf3;
+  color: var(--light-paper);
   text-align: center;
 }
 
@@ -66,7 +66,7 @@ dd { margin: 0; font-size: 1.9rem; font-weight: bold; line-height: 1.1; }
 
 /* A narrow window has no room beside “Take it back”, so the buttons stay above where that was too. */
 @media (max-width: 540px) {
-  .arrival { height: clamp(11em, 100svh - 10em, 24em); }
+  .arrival { height: clamp(11em, 100svh - var(--offer-room), 24em); }
 }
 
 /* A phone that's held sideways has room for one line of verdict above the renown. */

@@ -34,9 +34,9 @@ dd { margin: 0; font-size: 1.5em; font-weight: bold; line-height: 1.1; }
 .corner :global(button) { width: 2.75em; padding: 0; }
 
 .caption rect { fill: var(--ink); }
-.caption.scolding rect { fill: #b8402a; }
+.caption.scolding rect { fill: var(--red); }
 .caption text { fill: var(--paper); font-size: 18px; font-weight: bold; text-anchor: middle; }
-.caption path { stroke: #b8402a; stroke-width: 6; stroke-linecap: round; }
+.caption path { stroke: var(--red); stroke-width: 6; stroke-linecap: round; }
 
 .signpost { animation: spring-up 0.16s ease-out; }
 .to-left { --way: -1; }

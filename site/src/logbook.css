@@ -15,7 +15,7 @@ li {
   padding: 0.8rem min(1rem, 5vw) 0.5rem;
   border: 3px solid var(--dark-paper);
   border-radius: 16px;
-  background: #fffcf3;
+  background: var(--light-paper);
 }
 
 header, li > :global(.timeline) { grid-column: 1 / -1; }
@@ -28,7 +28,7 @@ header :global(.face) { width: 2.75rem; flex: none; border-width: 2px; }
   padding: 0.1rem 0.7rem;
   border-radius: 1rem;
   background: var(--tone);
-  color: #fffcf3;
+  color: var(--light-paper);
   font-size: 0.9rem;
   font-weight: bold;
   white-space: nowrap;

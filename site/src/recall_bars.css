@@ -15,7 +15,7 @@ li {
   padding: 0.7rem 1rem 0.7rem 0.7rem;
   border: 3px solid var(--dark-paper);
   border-radius: 16px;
-  background: #fffcf3;
+  background: var(--light-paper);
   font-size: min(1.1rem, 5.5vw);
 }
 

@@ -20,7 +20,7 @@ h2 { font-size: 1.3rem; }
 .items button { flex-direction: column; gap: 0; padding: 0.3rem 0; font-size: min(0.8rem, 3.3vw); }
 .items button:disabled { opacity: 0.35; box-shadow: none; cursor: default; }
 .items :global(svg) { width: 3.1rem; max-width: 100%; height: auto; }
-.items u { color: #b8402a; }
+.items u { color: var(--red); }
 
 @media (max-height: 560px) {
   .satchel { width: min(42rem, 100vw - 1rem); }

@@ -5,10 +5,17 @@ text { fill: var(--faded-ink); font-size: 11px; }
 .road { stroke: var(--dark-paper); stroke-width: 6; stroke-linecap: round; }
 .carried { stroke: #d9a441; stroke-width: 6; stroke-linecap: round; }
 .chance { fill: #7fc47a; stroke: var(--done); stroke-width: 2; }
-.dead-chance { fill: #fffcf3; stroke: var(--wrongly-done); stroke-width: 2; stroke-dasharray: 3 2; }
+
+.dead-chance {
+  fill: var(--light-paper);
+  stroke: var(--wrongly-done);
+  stroke-width: 2;
+  stroke-dasharray: 3 2;
+}
+
 .twist { stroke: var(--wrongly-done); stroke-width: 3; stroke-linecap: round; }
-.decoy { fill: #fffcf3; stroke: var(--ink); stroke-width: 1.5; }
-.pin { fill: var(--ink); stroke: #fffcf3; stroke-width: 1; }
+.decoy { fill: var(--light-paper); stroke: var(--ink); stroke-width: 1.5; }
+.pin { fill: var(--ink); stroke: var(--light-paper); stroke-width: 1; }
 
 .legend {
   display: flex;

@@ -16,7 +16,7 @@ h2 { flex: 1 1 min-content; margin: 0; font-size: min(1.35rem, 5vw); }
   padding: 0.1rem 0.5rem;
   border: 3px solid;
   border-radius: 6px;
-  color: #b8402a;
+  color: var(--red);
   font-size: min(1rem, 5vw);
   font-weight: bold;
   white-space: nowrap;
@@ -48,7 +48,7 @@ p { margin: 0; }
   position: absolute;
   inset: 46% -15%;
   border-radius: 4px;
-  background: #b8402a;
+  background: var(--red);
   outline: 2px solid var(--paper);
   rotate: -40deg;
 }
