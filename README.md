@@ -11,7 +11,7 @@ tried only in Chromium, and not on a real phone.
 
 ## Running it
 
-You need Stet, and Node 22.15 or later. The tests need Chromium too, and take about seven minutes.
+You need Stet, and Node 22.15 or later. The tests need Chromium too, and take several minutes.
 
     stet run --watch       # serves the game at http://127.0.0.1:8080
     stet prove             # proves the claims
